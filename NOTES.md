@@ -1,0 +1,19 @@
+# Notes
+
+## Open questions about the spec
+
+- **In which order are the rules swapped?** Rules act on each other, so the order moves money between the causes, though never their sum. We start from the seller's rules and swap in the order in which a log is measured: bark, classes, length, shape.
+- **Is the shape one of the disputed rules?** We let each party choose a cylinder or a cone, and list that as a fourth cause.
+- **Can the parties disagree about defects or the price list?** The spec gives them no rules for these, so both are shared, and neither is ever a cause.
+- **Which end decides a log's class?** The top, which is the small end. A cylinder has the top's diameter. A cone's butt loses its bark and defects, but isn't rounded to a class.
+- **Whose class or payable length counts for remeasuring?** Either party's. The measuring error applies to the length and the top diameter, and not to the size of a defect.
+
+## Rules that must always hold
+
+1. The listed causes add up exactly to the difference between the two prices, to the öre.
+2. Each party's price is what its own rules give for the logs, with each log counted once.
+3. A rule that we both apply in the same way is never blamed for anything.
+4. I'm only sent to remeasure a log if a change within the measuring error would alter its class or payable length, and no such log is left off the list.
+5. Nobody pays for more length than the log has, and rounding down takes less than one step.
+6. A log is in the class that its diameter under bark falls in.
+7. A mistake in my files is pointed out, and never turned into a price.
