@@ -1,0 +1,27 @@
+// Rules, prices and logs that several modules' tests share.
+import ./pricing { PriceList, PriceRow }
+import ./scaling { Bark, Classes, Lengths, Log, Rules }
+
+pub fn buyer() -> Rules {
+  Rules {
+    bark: Bark { fixed: 6, share: 4 },
+    classes: Classes { limits: [180, 200], paid: :bottom },
+    lengths: Lengths { shortest: 250, step: 30, trim: 10 },
+    shape: :cylinder,
+  }
+}
+
+pub fn seller() -> Rules {
+  Rules {
+    bark: Bark { fixed: 4, share: 3 },
+    classes: Classes { limits: [180, 190], paid: :middle },
+    lengths: Lengths { shortest: 250, step: 10, trim: 5 },
+    shape: :cone,
+  }
+}
+
+pub fn prices() -> PriceList {
+  PriceList { rows: [PriceRow { from: 0, rate: 1000 }, PriceRow { from: 300, rate: 2000 }] }
+}
+
+pub const oak = Log { length: 428, top: 317, butt: 365 }
