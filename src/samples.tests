@@ -1,4 +1,5 @@
 // Rules, prices and logs that several modules' tests share.
+import ./causes { Terms }
 import ./pricing { PriceList, PriceRow }
 import ./scaling { Bark, Classes, Lengths, Log, Rules }
 
@@ -23,5 +24,7 @@ pub fn seller() -> Rules {
 pub fn prices() -> PriceList {
   PriceList { rows: [PriceRow { from: 0, rate: 1000 }, PriceRow { from: 300, rate: 2000 }] }
 }
+
+pub fn terms() -> Terms { Terms { seller: seller(), buyer: buyer(), prices: prices() } }
 
 pub const oak = Log { length: 428, top: 317, butt: 365 }

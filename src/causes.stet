@@ -1,0 +1,116 @@
+// Explains the difference between two prices, by swapping the seller's rules for the buyer's one at
+// a time.
+import ./pricing { CubicMetres, Kronor, PriceList }
+import ./scaling { Log, Rules }
+
+pub data Terms { seller: Rules, buyer: Rules, prices: PriceList }
+
+pub table Rule | title: Str {
+  bark         | "Bark deduction"
+  classes      | "Diameter classes"
+  length       | "Length rounding"
+  shape        | "Shape"
+}
+
+// An order in which to swap the rules. It has each of them once.
+pub type Order = List<Rule> where is_order(it)
+
+pub fn is_order(rules: [Rule]) -> Bool {
+  rules.size == 4
+    and rules.has(:bark)
+    and rules.has(:classes)
+    and rules.has(:length)
+    and rules.has(:shape)
+}
+
+pub const measuring_order: Order = [:bark, :classes, :length, :shape]
+
+pub data Amount { volume: CubicMetres, price: Kronor }
+
+// How the volume and the price changed when this rule was swapped.
+pub data Cause { rule: Rule, change: Amount }
+pub data Dispute { seller: Amount, buyer: Amount, causes: List<Cause> }
+
+// The logs' total doesn't fit in a number.
+pub data TooLarge {}
+
+pub fn Amount.minus(self, other: Amount) -> Amount {
+  Amount { volume: @volume - other.volume, price: @price - other.price }
+}
+
+fn amount_of(log: Log, rules: Rules, prices: PriceList) -> Amount {
+  valuation = pricing.value(log, rules, prices)
+  Amount { volume: valuation.volume, price: valuation.price }
+}
+
+fn total(logs: [Log], rules: Rules, prices: PriceList) -> Amount {
+  claim if succeeds { is_total(result, logs, rules, prices) }
+
+  var sum = Amount { volume: 0, price: 0 }
+  for at, log in logs {
+    invariant is_total(sum, logs[..at], rules, prices)
+
+    amount = amount_of(log, rules, prices)
+    sum.volume = sum.volume.checked_add(amount.volume) else fail TooLarge {}
+    sum.price = sum.price.checked_add(amount.price) else fail TooLarge {}
+  }
+
+  sum
+}
+
+spec fn is_total(amount: Amount, logs: [Log], rules: Rules, prices: PriceList) -> Bool {
+  amount.volume == logs.sum(log => amount_of(log, rules, prices).volume)
+    and amount.price == logs.sum(log => amount_of(log, rules, prices).price)
+}
+
+// The buyer's version of each swapped rule, and the seller's of the others.
+fn Terms.mixed(self, swapped: [Rule]) -> Rules {
+  Rules {
+    bark: if swapped.has(:bark) { @buyer.bark } else { @seller.bark },
+    classes: if swapped.has(:classes) { @buyer.classes } else { @seller.classes },
+    lengths: if swapped.has(:length) { @buyer.lengths } else { @seller.lengths },
+    shape: if swapped.has(:shape) { @buyer.shape } else { @seller.shape },
+  }
+}
+
+spec fn is_agreed(terms: Terms, rule: Rule) -> Bool {
+  match rule {
+    :bark => terms.buyer.bark == terms.seller.bark
+    :classes => terms.buyer.classes == terms.seller.classes
+    :length => terms.buyer.lengths == terms.seller.lengths
+    :shape => terms.buyer.shape == terms.seller.shape
+  }
+}
+
+pub fn explain(logs: [Log], terms: Terms, order: Order) -> Dispute {
+  claim if succeeds {
+    is_total(result.seller, logs, terms.seller, terms.prices)
+      and is_total(result.buyer, logs, terms.buyer, terms.prices)
+  }
+
+  claim if succeeds {
+    result.causes.sum(cause => cause.change.price) == result.buyer.price - result.seller.price
+  }
+
+  claim if succeeds {
+    result.causes.sum(cause => cause.change.volume) == result.buyer.volume - result.seller.volume
+  }
+
+  claim if succeeds {
+    every cause in result.causes {
+      if is_agreed(terms, cause.rule) { cause.change.price == 0 and cause.change.volume == 0 }
+    }
+  }
+
+  seller = total(logs, terms.seller, terms.prices)
+  var so_far = seller, causes = List<Cause>()
+  for at, rule in order {
+    invariant is_total(so_far, logs, terms.mixed(order[..at]), terms.prices)
+
+    swapped = total(logs, terms.mixed(order[..at + 1]), terms.prices)
+    causes.push(Cause { rule, change: swapped.minus(so_far) })
+    so_far = swapped
+  }
+
+  Dispute { seller, buyer: so_far, causes }
+}

@@ -1,0 +1,43 @@
+import ./samples { oak }
+
+fn price_changes(dispute: Dispute) -> List<(Rule, Kronor)> {
+  dispute.causes.map(cause => (cause.rule, cause.change.price))
+}
+
+test "each cause is what one more swap changes" {
+  // The buyer's bark drops the log below 300 mm, where the rate halves. The volumes along the way
+  // are 0.3544, 0.3378, 0.3227, 0.3073 and 0.2463 m³.
+  dispute = explain([oak], samples.terms(), measuring_order)
+  expect dispute.seller == Amount { volume: 0.3544, price: 708.80 }
+  expect dispute.buyer == Amount { volume: 0.2463, price: 246.30 }
+  expect price_changes(dispute)
+    == [(:bark, -371.00), (:classes, -15.10), (:length, -15.40), (:shape, -61.00)]
+}
+
+test "another order moves money between the causes" {
+  dispute = explain([oak], samples.terms(), [:shape, :length, :classes, :bark])
+  expect dispute.buyer.price == 246.30
+  expect price_changes(dispute)
+    == [(:shape, -95.00), (:length, -29.40), (:classes, -19.00), (:bark, -319.10)]
+}
+
+test "the only rule that differs gets all the blame" (logs: List<Log>, rule: Rule) {
+  terms = Terms { ..samples.terms(), buyer: samples.terms().mixed([rule]) }
+  dispute = explain(logs, terms, measuring_order)
+  for cause in dispute.causes {
+    expect cause.change.price
+      == if cause.rule == rule { dispute.buyer.price - dispute.seller.price } else { 0 }
+  }
+}
+
+test "a load's causes are the sums of its logs' causes" (
+  logs: List<Log>,
+  seller: Rules,
+  buyer: Rules,
+) {
+  terms = Terms { seller, buyer, prices: samples.prices() }
+  for at, cause in explain(logs, terms, measuring_order).causes {
+    expect cause.change.price
+      == logs.sum(log => explain([log], terms, measuring_order).causes[at].change.price)
+  }
+}
