@@ -1,0 +1,46 @@
+import ./samples { oak, terms }
+
+// Under bark, its top is 304.08 mm for the buyer and 309.31 mm for the seller.
+const steady = Log { length: 430, top: 323, butt: 365 }
+
+fn reasons(log: Log, length: Centimetres, diameter: Millimetres) -> List<(Party, Measure, Int)> {
+  doubts(log, terms(), MeasuringError { length, diameter })
+    .map(doubt => (doubt.party, doubt.measure, doubt.offset))
+}
+
+test "a length is in doubt once the error reaches a step" {
+  expect reasons(steady, 4, 0) == []
+  expect reasons(steady, 5, 0) == [(:seller, :length, 5)]
+  expect reasons(steady, 10, 0)
+    == [(:seller, :length, -6), (:seller, :length, 5), (:buyer, :length, 10)]
+}
+
+test "a top is in doubt once the error reaches a class limit under bark" {
+  expect reasons(steady, 0, 1) == [(:seller, :top, 1)]
+  expect reasons(steady, 0, 4) == [(:seller, :top, 1)]
+  expect reasons(steady, 0, 5) == [(:seller, :top, 1), (:buyer, :top, -5)]
+}
+
+test "a log that's just too thin or too short is in doubt" {
+  expect reasons(Log { ..steady, top: 189 }, 0, 1) == [(:seller, :top, 1)]
+  expect reasons(Log { ..steady, length: 254 }, 1, 0) == [(:seller, :length, 1)]
+}
+
+test "nothing is marked when measuring is exact" (logs: List<Log>) {
+  expect marks(logs, terms(), MeasuringError { length: 0, diameter: 0 }).is_empty()
+}
+
+test "the log with the most at stake comes first" {
+  far_from_limits = Log { ..steady, top: 329 }
+  found = marks([steady, far_from_limits, oak], terms(), MeasuringError { length: 1, diameter: 2 })
+
+  // With 2 mm more, the buyer pays 565.40 for the oak in place of 246.30.
+  expect found.map(mark => mark.at) == [2, 0]
+  expect found[0].stake() == 319.10
+}
+
+test "any error can be tried on any log" (log: Log, rules: Rules, error: MeasuringError) {
+  for doubt in doubts(log, Terms { ..terms(), buyer: rules }, error) {
+    expect (doubt.before.class, doubt.before.length) != (doubt.after.class, doubt.after.length)
+  }
+}
