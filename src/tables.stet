@@ -1,0 +1,80 @@
+// Reads a table that a person typed or saved from a spreadsheet, and the numbers in its cells.
+import csv
+import unicode
+import ./scaling { Hundredths }
+
+// A mistake in a file. It has no line if it's about the file as a whole.
+pub data Problem { line: Int? = none, message: Text }
+
+pub type Row { pub readonly line: Int, cells: Map<Text, Text> }
+pub data Table { rows: List<Row>, separator: csv.Separator }
+
+// The file must have each of these columns, in any order. Other columns and empty rows are skipped.
+pub fn read(bytes: [u8], columns: [Str]) -> Table {
+  // Excel on a Swedish computer doesn't save as UTF-8 unless it's asked to.
+  text = if bytes.utf8() is some(utf8) { Text(utf8) } else { Text.from_latin1(bytes) }
+  read_text(text, columns) catch csv.ParseError(e) {
+    fail Problem { line: e.line, message: "{e.kind.message()}" }
+  }
+}
+
+fn read_text(text: Str, columns: [Str]) -> Table {
+  separator = csv.guess_separator(text)
+  var reader = csv.named_reader(text, separator)
+  reader.rename_columns(name => name.trim().lower_ascii())
+  for column in columns {
+    if not reader.names.any(name => name == column) {
+      fail Problem { message: "the first row has no column named {column}" }
+    }
+  }
+
+  var rows = List<Row>()
+  while reader.next() {
+    if reader.row.all(cell => cell.is_blank()) { continue }
+    var cells = Map<Text, Text>()
+    for column in columns {
+      cells[column] = unicode.trim(reader.get(column) else panic("the header has this column"))
+    }
+
+    rows.push(Row { line: reader.line, cells })
+  }
+
+  Table { rows, separator }
+}
+
+// A cell's text, with what's needed to point at it.
+pub data Cell { text: Text, name: Text, line: Int }
+
+pub fn Row.cell(self, column: Str) -> Cell {
+  text = @cells.get(column) else panic("the table was read with this column")
+  Cell { text, name: column, line: @line }
+}
+
+pub fn Cell.must_be(self, wanted: Str) -> Problem {
+  found = if @text.is_empty() { "empty" } else { "\"{@text}\"" }
+  Problem { line: @line, message: "{@name} must be {wanted}, but is {found}" }
+}
+
+pub fn Cell.whole_number(self, low: Int, high: Int) -> Int {
+  claim if succeeds { low <= result <= high }
+
+  if is_digits(@text) and @text.to_int() is some(number) and low <= number <= high { return number }
+  fail @must_be("a whole number from {low} to {high}")
+}
+
+// Takes a decimal point or a decimal comma. Three places are refused even if they end in zeros,
+// since 1.500 and 1,500 can both mean fifteen hundred.
+pub fn Cell.decimal(self, high: Hundredths) -> Hundredths {
+  claim if succeeds { 0 <= result <= high }
+
+  text = @text.replace(",", ".")
+  (whole, fraction) = text.cut('.')
+  places = fraction else "0"
+  is_plain = is_digits(whole) and is_digits(places) and places.size <= 2
+  if is_plain and Hundredths.read(text) is some(number) and 0 <= number <= high { return number }
+  fail @must_be(
+    "a number from 0 to {high.text().without_trailing_zeros()} with at most two decimals"
+  )
+}
+
+fn is_digits(text: Str) -> Bool { text.size > 0 and text.bytes.all(byte => byte.is_digit()) }

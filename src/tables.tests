@@ -1,0 +1,42 @@
+fn cells(bytes: [u8]) -> List<Text> {
+  read(bytes, ["a", "b"]).rows.map(row => "{row.line}: {row.cell("a").text}/{row.cell("b").text}")
+}
+
+fn cell(text: Str) -> Cell { Cell { text, name: "size", line: 2 } }
+
+test "columns are found by name, and empty rows are skipped" {
+  expect cells("B, note, A\n1,x, 2\n,,\n\n3,,4\n") == ["2: 2/1", "5: 4/3"]
+}
+
+test "a Swedish spreadsheet's file is read, in either encoding" {
+  expect cells("\u{feff}a;b\r\nå;1,5\r\n") == ["2: å/1,5"]
+  expect cells(concat(["a;b\r\n", [0xe5], ";1,5\r\n"])) == ["2: å/1,5"]
+}
+
+test "a missing column or a ragged row is a problem" {
+  expect cells("a,c\n1,2\n") fails Problem {
+    line: none,
+    message: "the first row has no column named b",
+  }
+
+  expect cells("") fails Problem { .. }
+  expect cells("a,b\n1,2\n1,2,5\n") fails Problem { line: 3, .. }
+}
+
+test "a whole number is digits, in range" {
+  expect cell("12").whole_number(1, 12) == 12
+  expect cell("13").whole_number(1, 12) fails Problem {
+    line: 2,
+    message: "size must be a whole number from 1 to 12, but is \"13\"",
+  }
+
+  expect cell(each("", "0", "+3", "-3", "3.0", "1e1", "99999999999999999999"))
+    .whole_number(1, 12) fails Problem { .. }
+}
+
+test "a decimal has a point or a comma, and can't be taken for thousands" {
+  expect cell(each("1.5", "1,5", "1,50")).decimal(2000) == 1.5
+  expect cell("2000").decimal(2000) == 2000
+  expect cell(each("1.500", "1,500", "1 500", "1,5.0", "", "1.", "-1", "1e2", "2000.01"))
+    .decimal(2000) fails Problem { .. }
+}
