@@ -28,3 +28,19 @@ pub fn prices() -> PriceList {
 pub fn terms() -> Terms { Terms { seller: seller(), buyer: buyer(), prices: prices() } }
 
 pub const oak = Log { length: 428, top: 317, butt: 365 }
+
+// The same rules and prices, as files.
+pub const rules_file = """
+  rule,seller,buyer
+  bark_mm,4,6
+  bark_percent,3,4
+  class_limits_mm,180 190,180 200
+  paid_diameter,middle,bottom
+  length_shortest_cm,250,250
+  length_step_cm,10,30
+  length_trim_cm,5,10
+  shape,cone,cylinder
+  """
+
+pub const prices_file = "from_mm,kr_per_m3\n0,1000\n300,2000\n"
+pub const logs_header = "id,length_cm,top_mm,butt_mm,defect_cm,defect_mm\n"

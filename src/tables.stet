@@ -1,7 +1,6 @@
 // Reads a table that a person typed or saved from a spreadsheet, and the numbers in its cells.
 import csv
 import unicode
-import ./scaling { Hundredths }
 
 // A mistake in a file. It has no line if it's about the file as a whole.
 pub data Problem { line: Int? = none, message: Text }
@@ -64,14 +63,14 @@ pub fn Cell.whole_number(self, low: Int, high: Int) -> Int {
 
 // Takes a decimal point or a decimal comma. Three places are refused even if they end in zeros,
 // since 1.500 and 1,500 can both mean fifteen hundred.
-pub fn Cell.decimal(self, high: Hundredths) -> Hundredths {
-  claim if succeeds { 0 <= result <= high }
+pub fn Cell.decimal<D: Decimal>(self, high: D) -> D {
+  claim if succeeds { 0 <= result.units <= high.units }
 
   text = @text.replace(",", ".")
   (whole, fraction) = text.cut('.')
   places = fraction else "0"
   is_plain = is_digits(whole) and is_digits(places) and places.size <= 2
-  if is_plain and Hundredths.read(text) is some(number) and 0 <= number <= high { return number }
+  if is_plain and D.read(text) is some(number) and 0 <= number.units <= high.units { return number }
   fail @must_be(
     "a number from 0 to {high.text().without_trailing_zeros()} with at most two decimals"
   )

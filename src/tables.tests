@@ -1,3 +1,7 @@
+import ./pricing { Kronor }
+
+const most: Kronor = 2000
+
 fn cells(bytes: [u8]) -> List<Text> {
   read(bytes, ["a", "b"]).rows.map(row => "{row.line}: {row.cell("a").text}/{row.cell("b").text}")
 }
@@ -35,8 +39,8 @@ test "a whole number is digits, in range" {
 }
 
 test "a decimal has a point or a comma, and can't be taken for thousands" {
-  expect cell(each("1.5", "1,5", "1,50")).decimal(2000) == 1.5
-  expect cell("2000").decimal(2000) == 2000
+  expect cell(each("1.5", "1,5", "1,50")).decimal(most) == 1.5
+  expect cell("2000").decimal(most) == 2000
   expect cell(each("1.500", "1,500", "1 500", "1,5.0", "", "1.", "-1", "1e2", "2000.01"))
-    .decimal(2000) fails Problem { .. }
+    .decimal(most) fails Problem { .. }
 }

@@ -1,0 +1,147 @@
+// Reads the three files: the logs, both parties' rules and the price list.
+import csv
+import ./pricing { PriceList, PriceRow }
+import ./scaling {
+  Bark, Classes, Hundredths, Lengths, Limits, Log, Millimetres, PaidDiameter, Rules, Shape,
+  max_measure,
+}
+import ./tables { Cell, Problem }
+
+// Each log's id is at the log's position.
+pub data Load { ids: List<Text>, logs: List<Log>, separator: csv.Separator }
+  where ids.size == logs.size
+
+// The defects' columns are required, so that a misspelled heading can't make them vanish.
+const log_columns: [Str] = ["id", "length_cm", "top_mm", "butt_mm", "defect_cm", "defect_mm"]
+
+pub fn read_logs(bytes: [u8]) -> Load {
+  file = tables.read(bytes, log_columns)
+  if file.rows.is_empty() { fail Problem { message: "there are no logs" } }
+
+  var lines = Map<Text, Int>(), logs = List<Log>()
+  for row in file.rows {
+    id = row.cell("id")
+    if id.text.is_empty() { fail id.must_be("a name or a number") }
+    if lines.get(id.text) is some(earlier) {
+      fail Problem { line: row.line, message: "log {id.text} is already on line {earlier}" }
+    }
+
+    lines[id.text] = row.line
+    logs.push(read_log(row))
+  }
+
+  Load { ids: lines.keys(), logs, separator: file.separator }
+}
+
+fn read_log(row: tables.Row) -> Log {
+  length = row.cell("length_cm").whole_number(1, max_measure)
+  top = row.cell("top_mm").whole_number(1, max_measure)
+  butt = row.cell("butt_mm").whole_number(1, max_measure)
+  if top > butt {
+    fail row.cell("top_mm").must_be("the small end, at most {butt}")
+  }
+
+  defect_length = read_defect(row.cell("defect_cm"), length)
+  Log { length, top, butt, defect_length, defect_diameter: read_defect(row.cell("defect_mm"), top) }
+}
+
+fn read_defect(cell: Cell, whole: Int) -> Int {
+  if cell.text.is_empty() { 0 } else { cell.whole_number(0, whole) }
+}
+
+// The rows of the rules file.
+type Setting =
+  | bark_mm
+  | bark_percent
+  | class_limits_mm
+  | paid_diameter
+  | length_shortest_cm
+  | length_step_cm
+  | length_trim_cm
+  | shape
+
+pub data BothRules { seller: Rules, buyer: Rules }
+
+pub fn read_rules(bytes: [u8]) -> BothRules {
+  var rows = Map<Setting, tables.Row>()
+  for row in tables.read(bytes, ["rule", "seller", "buyer"]).rows {
+    name = row.cell("rule")
+    setting = Setting.from_name(name.text.lower_ascii())
+      else fail name.must_be("one of {Setting.all.map(known => known.name).join(", ")}")
+    if rows.get(setting) is some(earlier) {
+      fail Problem { line: row.line, message: "{setting.name} is already on line {earlier.line}" }
+    }
+
+    rows[setting] = row
+  }
+
+  BothRules { seller: rules_of("seller", rows), buyer: rules_of("buyer", rows) }
+}
+
+fn rules_of(party: Str, rows: Map<Setting, tables.Row>) -> Rules {
+  bark = Bark {
+    fixed: cell_of(party, rows, :bark_mm).decimal(Hundredths(max_measure)),
+    share: cell_of(party, rows, :bark_percent).decimal(Hundredths(100)),
+  }
+
+  limits = read_limits(cell_of(party, rows, :class_limits_mm))
+  paid_cell = cell_of(party, rows, :paid_diameter)
+  paid = PaidDiameter.from_name(paid_cell.text.lower_ascii())
+    else fail paid_cell.must_be("bottom, middle or measured")
+
+  lengths = Lengths {
+    shortest: cell_of(party, rows, :length_shortest_cm).whole_number(0, max_measure),
+    step: cell_of(party, rows, :length_step_cm).whole_number(1, max_measure),
+    trim: cell_of(party, rows, :length_trim_cm).whole_number(0, max_measure),
+  }
+
+  shape_cell = cell_of(party, rows, :shape)
+  shape =
+    Shape.from_name(shape_cell.text.lower_ascii()) else fail shape_cell.must_be("cylinder or cone")
+
+  Rules { bark, classes: Classes { limits, paid }, lengths, shape }
+}
+
+fn cell_of(party: Str, rows: Map<Setting, tables.Row>, setting: Setting) -> Cell {
+  row = rows.get(setting) else fail Problem { message: "there's no row for {setting.name}" }
+  Cell { ..row.cell(party), name: "the {party}'s {setting.name}" }
+}
+
+fn read_limits(cell: Cell) -> Limits {
+  var limits = List<Millimetres>()
+  for word in cell.text.words() {
+    limits.push(
+      Cell { ..cell, text: word, name: "each of {cell.name}" }.whole_number(0, max_measure)
+    )
+  }
+
+  if not scaling.are_limits(limits) {
+    fail cell.must_be("two or more rising diameters, such as \"180 200\"")
+  }
+
+  limits
+}
+
+// The rows may come in any order. Every class of both parties must have a price.
+pub fn read_prices(bytes: [u8], rules: BothRules) -> PriceList {
+  claim if succeeds { result.covers(rules.seller) and result.covers(rules.buyer) }
+
+  var lines = Map<Int, Int>(), rows = List<PriceRow>()
+  for row in tables.read(bytes, ["from_mm", "kr_per_m3"]).rows {
+    from = row.cell("from_mm").whole_number(0, max_measure)
+    if lines.get(from) is some(earlier) {
+      fail Problem { line: row.line, message: "{from} mm already has a price on line {earlier}" }
+    }
+
+    lines[from] = row.line
+    rows.push(PriceRow { from, rate: row.cell("kr_per_m3").decimal(pricing.max_rate) })
+  }
+
+  prices = PriceList { rows: rows.sorted_by(row => row.from) }
+  if not prices.covers(rules.seller) or not prices.covers(rules.buyer) {
+    smallest = min(rules.seller.classes.limits[0], rules.buyer.classes.limits[0])
+    fail Problem { message: "there's no price for the class that starts at {smallest} mm" }
+  }
+
+  prices
+}
