@@ -1,0 +1,113 @@
+// The dispute sheet, as text to print and put in front of both parties.
+import unicode
+import ./causes { Amount, Dispute, Rule, Terms }
+import ./inputs { Load }
+import ./pricing { Kronor }
+import ./remeasure { Doubt, Mark, MeasuringError }
+import ./scaling { Class, Log, Rules }
+
+pub fn text(
+  load: Load,
+  terms: Terms,
+  dispute: Dispute,
+  error: MeasuringError,
+  marks: [Mark],
+) -> Text {
+  sections: List<Text> = [
+    "Log volume dispute sheet for {load.logs.size.with_noun("log", "logs")}\n",
+    rules_table(terms),
+    causes_table(dispute),
+    verdict(dispute.buyer.price - dispute.seller.price),
+    remeasuring(load, error, marks),
+  ]
+  sections.join("\n")
+}
+
+fn rules_table(terms: Terms) -> Text {
+  var rows: List<List<Text>> = [["Rule", "Seller", "Buyer"]]
+  for rule in Rule.all {
+    rows.push([rule.title, describe(terms.seller, rule), describe(terms.buyer, rule)])
+  }
+
+  unicode.format_table(rows, [])
+}
+
+fn describe(rules: Rules, rule: Rule) -> Text {
+  match rule {
+    :bark => {
+      fixed = rules.bark.fixed.text().without_trailing_zeros()
+      "{fixed} mm + {rules.bark.share.text().without_trailing_zeros()}%"
+    }
+    :classes => {
+      limits = rules.classes.limits.map(limit => "{limit}").join(" ")
+      "{limits} ... mm, {rules.classes.paid} paid"
+    }
+    :length => {
+      lengths = rules.lengths
+      "{lengths.shortest} {lengths.shortest + lengths.step} ... cm, {lengths.trim} cm trim"
+    }
+    :shape => "{rules.shape}"
+  }
+}
+
+fn causes_table(dispute: Dispute) -> Text {
+  var rows: List<List<Text>> = [
+    ["Swapping in the buyer's rules, one at a time", "m³", "kr"],
+    ["By the seller's rules", "{dispute.seller.volume}", "{dispute.seller.price}"],
+  ]
+  for cause in dispute.causes { rows.push(change_row("  {cause.rule.title}", cause.change)) }
+  rows.push(["By the buyer's rules", "{dispute.buyer.volume}", "{dispute.buyer.price}"])
+  rows.push(change_row("Difference", dispute.buyer.minus(dispute.seller)))
+  unicode.format_table(rows, [:left, :right, :right])
+}
+
+fn change_row(title: Str, change: Amount) -> List<Text> {
+  [title, signed(change.volume), signed(change.price)]
+}
+
+fn signed<D: Decimal>(number: D) -> Text {
+  if number.units > 0 { "+{number.text()}" } else { number.text() }
+}
+
+fn verdict(difference: Kronor) -> Text {
+  if difference == 0 { return "The two prices are the same.\n" }
+  direction = if difference < 0 { "below" } else { "above" }
+  "The buyer's price is {difference.abs()} kr {direction} the seller's.\n"
+}
+
+fn remeasuring(load: Load, error: MeasuringError, marks: [Mark]) -> Text {
+  within = "a measuring error of ±{error.length} cm and ±{error.diameter} mm"
+  if marks.is_empty() { return "No log is worth remeasuring, given {within}.\n" }
+
+  var rows: List<List<Text>> = [["Log", "Measured", "If it were", "Party", "Would change", "kr"]]
+  for mark in marks {
+    for at, doubt in mark.doubts {
+      id = if at == 0 { load.ids[mark.at] } else { "" }
+      rows.push(doubt_row(id, load.logs[mark.at], doubt))
+    }
+  }
+
+  "Worth remeasuring, given {within}: {marks.size} of {load.logs.size}, largest stake first\n"
+    + unicode.format_table(rows, [:left, :left, :left, :left, :left, :right])
+}
+
+fn doubt_row(id: Str, log: Log, doubt: Doubt) -> List<Text> {
+  (measured, unit, change) = match doubt.measure {
+    :top =>
+      (log.top, "mm", "class {class_name(doubt.before.class)} to {class_name(doubt.after.class)}")
+    :length => (log.length, "cm", "payable {doubt.before.length} to {doubt.after.length} cm")
+  }
+
+  [
+    id,
+    "{doubt.measure} {measured} {unit}",
+    "{measured + doubt.offset} {unit}",
+    "{doubt.party}",
+    change,
+    signed(doubt.price_change()),
+  ]
+}
+
+fn class_name(class: Class?) -> Text {
+  if class is some(known) { "{known}" } else { "none" }
+}
