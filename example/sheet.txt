@@ -19,6 +19,6 @@ The buyer's price is 1158.72 kr below the seller's.
 
 Worth remeasuring, given a measuring error of ±1 cm and ±2 mm: 3 of 6, largest stake first
 Log  Measured    If it were  Party   Would change                   kr
-E1   top 317 mm  319 mm      buyer   class 280-299 to 300-319  +277.12
-E6   top 192 mm  194 mm      buyer   class none to 180-199      +57.24
-E4   top 243 mm  241 mm      seller  class 220-229 to 210-219    -4.86
+L1   top 317 mm  319 mm      buyer   class 280-299 to 300-319  +277.12
+L6   top 192 mm  194 mm      buyer   class none to 180-199      +57.24
+L4   top 243 mm  241 mm      seller  class 220-229 to 210-219    -4.86

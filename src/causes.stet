@@ -15,7 +15,7 @@ pub table Rule | title: Str {
 // An order in which to swap the rules. It has each of them once.
 pub type Order = List<Rule> where is_order(it)
 
-pub fn is_order(rules: [Rule]) -> Bool {
+fn is_order(rules: [Rule]) -> Bool {
   rules.size == 4
     and rules.has(:bark)
     and rules.has(:classes)
@@ -24,6 +24,13 @@ pub fn is_order(rules: [Rule]) -> Bool {
 }
 
 pub const measuring_order: Order = [:bark, :classes, :length, :shape]
+
+// Reads names with commas between them, such as "shape,length,classes,bark".
+pub fn read_order(names: Str) -> Order? {
+  var rules = List<Rule>()
+  for name in names.split(',') { rules.push(try Rule.from_name(name.trim())) }
+  if is_order(rules) { rules } else { none }
+}
 
 pub data Amount { volume: CubicMetres, price: Kronor }
 

@@ -2,27 +2,37 @@
 import cli
 import io
 import system
-import ./causes { Terms }
+import ./causes { Order, Terms }
 import ./inputs
 import ./remeasure { MeasuringError }
 import ./scaling { Centimetres, Millimetres }
 import ./sheet
 import ./tables
+import ./working
 
 // Prices the same logs by the seller's and the buyer's rules, and says which rule causes how much
 // of the difference and which logs are worth remeasuring. The files are CSV.
 data Options {
-  logs: cli.File,               // columns: id, length_cm, top_mm, butt_mm, defect_cm, defect_mm
-  rules: cli.File,              // columns: rule, seller, buyer
-  prices: cli.File,             // columns: from_mm, kr_per_m3
-  length_error: Centimetres,    // how far off a length may be, either way
+  logs: cli.File,  // columns: id, length_cm, top_mm, butt_mm, defect_cm, defect_mm
+  rules: cli.File,  // columns: rule, seller, buyer
+  prices: cli.File,  // columns: from_mm, kr_per_m3
+  length_error: Centimetres,  // how far off a length may be, either way
   diameter_error: Millimetres,  // how far off a diameter may be, either way
+  order: Text?,  // the order in which the rules are swapped (default bark,classes,length,shape)
+  csv: Bool,  // print each log's figures as CSV, in place of the sheet
 }
 
 Options is cli.Cli {
   logs as "LOGS"
   length_error as "--length-error CM"
   diameter_error as "--diameter-error MM"
+  order as "--order RULES"
+}
+
+// Returns none if --order isn't an order.
+fn Options.swap_order(self) -> Order? {
+  names = @order else return causes.measuring_order
+  causes.read_order(names)
 }
 
 data BadInput { message: Text }
@@ -35,20 +45,27 @@ fn read_file<T: Owned>(file: cli.File, parse: fn([u8]) -> T fails tables.Problem
   }
 }
 
-fn report(options: Options) -> Text {
+fn report(options: Options, order: Order) -> Text {
   load = read_file(options.logs, bytes => inputs.read_logs(bytes))
   rules = read_file(options.rules, bytes => inputs.read_rules(bytes))
   prices = read_file(options.prices, bytes => inputs.read_prices(bytes, rules))
   terms = Terms { seller: rules.seller, buyer: rules.buyer, prices }
   error = MeasuringError { length: options.length_error, diameter: options.diameter_error }
 
-  dispute = causes.explain(load.logs, terms, causes.measuring_order)
-  sheet.text(load, terms, dispute, error, remeasure.marks(load.logs, terms, error))
+  marks = remeasure.marks(load.logs, terms, error)
+  if options.csv { return working.text(load, terms, order, marks) }
+  sheet.text(load, terms, causes.explain(load.logs, terms, order), error, marks)
 }
 
 fn main() -> u8 {
   options = cli.read<Options>("logdispute") catch e { return cli.report(e) }
-  output = report(options) catch e {
+  order = options.swap_order() else {
+    problem =
+      cli.invalid("logdispute", "--order must name bark, classes, length and shape, once each")
+    return cli.report(problem)
+  }
+
+  output = report(options, order) catch e {
     message = match e {
       BadInput(bad) => bad.message
       causes.TooLarge(_) => "the logs' total is too large to add up"

@@ -12,7 +12,7 @@ const exactly = "logs.csv --rules rules.csv --prices prices.csv --length-error 0
 
 fn with_one_log(scene: fn()) {
   scenarios.run(main, autostart: false, () => {
-    write_file("logs.csv", logs_header + "E1,428,317,365,,\n")
+    write_file("logs.csv", logs_header + "L1,428,317,365,,\n")
     write_file("rules.csv", rules_file)
     write_file("prices.csv", prices_file)
     scene()
@@ -37,7 +37,7 @@ test "a doubt about a length is listed in each direction" with scenarios {
   with_one_log(() => {
     expect run_command("{files} --length-error 7 --diameter-error 0").stdout.ends_with("""
       Log  Measured       If it were  Party   Would change               kr
-      E1   length 428 cm  424 cm      seller  payable 420 to 410 cm  -16.80
+      L1   length 428 cm  424 cm      seller  payable 420 to 410 cm  -16.80
            length 428 cm  435 cm      seller  payable 420 to 430 cm  +17.00
 
       """)
@@ -68,8 +68,8 @@ test "a mistake is reported with its file and line, and no sheet is printed" wit
     expect run_command(exactly)
       == refusal("prices.csv: there's no price for the class that starts at 180 mm")
 
-    write_file("logs.csv", logs_header + "E1,428,317,365,,\nE1,428,317,365,,\n")
-    expect run_command(exactly) == refusal("logs.csv, line 3: log E1 is already on line 2")
+    write_file("logs.csv", logs_header + "L1,428,317,365,,\nL1,428,317,365,,\n")
+    expect run_command(exactly) == refusal("logs.csv, line 3: log L1 is already on line 2")
   })
 }
 
@@ -77,5 +77,69 @@ test "the measuring error has to be stated" with scenarios {
   with_one_log(() => {
     errors = each("", "--length-error 1", "--length-error 1 --diameter-error=-1")
     expect run_command("{files} {errors}") is CommandResult { exit_code: 2, stdout: "", .. }
+  })
+}
+
+// The CSV writer quotes every cell of a row that has a minus sign, which a reader doesn't notice.
+fn csv_without_quotes(arguments: Str) -> Text {
+  run = run_command("{arguments} --csv")
+  expect run.exit_code == 0 and run.stderr == ""
+  run.stdout.replace("\"", "")
+}
+
+test "--csv has a row for each log" with scenarios {
+  with_one_log(() => {
+    write_file("logs.csv", logs_header + "L1,428,317,365,,\ntwig,100,30,40,,\n")
+    lines: List<Text> = [
+      "\u{feff}id,seller_class_mm,seller_length_cm,seller_m3,seller_kr_per_m3,seller_kr,"
+        + "buyer_class_mm,buyer_length_cm,buyer_m3,buyer_kr_per_m3,buyer_kr,"
+        + "bark_kr,classes_kr,length_kr,shape_kr,difference_kr,remeasure_stake_kr\n",
+      "L1,300,420,0.3544,2000.00,708.80,280,400,0.2463,1000.00,246.30,"
+        + "-371.00,-15.10,-15.40,-61.00,-462.50,319.10\n",
+      "twig,,0,0.0000,,0.00,,0,0.0000,,0.00,0.00,0.00,0.00,0.00,0.00,\n",
+    ]
+    expect csv_without_quotes("{files} --length-error 1 --diameter-error 2") == lines.join("")
+  })
+}
+
+test "--csv answers semicolons with decimal commas, and no id runs as a formula" with scenarios {
+  with_one_log(() => {
+    write_file("logs.csv", logs_header.replace(",", ";") + "=Å.1;428;317;365;;\n")
+    expect csv_without_quotes(exactly).lines()[1]
+      == "'=Å.1;300;420;0,3544;2000,00;708,80;280;400;0,2463;1000,00;246,30;"
+        + "-371,00;-15,10;-15,40;-61,00;-462,50;"
+  })
+}
+
+test "--csv marks an id that a spreadsheet would change as a number" with scenarios {
+  with_one_log(() => {
+    id = each("007", "3-4", "E1")
+    write_file("logs.csv", logs_header + "{id},428,317,365,,\n")
+    expect csv_without_quotes(exactly).lines()[1].starts_with("'{id},")
+  })
+}
+
+test "--order chooses the order of the swaps" with scenarios {
+  with_one_log(() => {
+    expect run_command("{exactly} --order shape,length,classes,bark").stdout.contains("""
+      By the seller's rules                          0.3544   708.80
+        Shape                                       -0.0475   -95.00
+        Length rounding                             -0.0147   -29.40
+        Diameter classes                            -0.0095   -19.00
+        Bark deduction                              -0.0364  -319.10
+      By the buyer's rules                           0.2463   246.30
+      """)
+
+    working = csv_without_quotes("{exactly} --order shape,length,classes,bark")
+    expect working.contains(",shape_kr,length_kr,classes_kr,bark_kr,")
+    expect working.contains(",-95.00,-29.40,-19.00,-319.10,")
+  })
+}
+
+test "--order can't leave a rule out or repeat one" with scenarios {
+  with_one_log(() => {
+    order = each("bark", "bark,bark,length,shape", "bark,classes,length,shape,bark", "a,b,c,d")
+    refused = run_command("{exactly} --order {order}")
+    expect refused.exit_code == 2 and refused.stderr.contains("--order must name")
   })
 }
