@@ -17,3 +17,12 @@
 5. Nobody pays for more length than the log has, and rounding down takes less than one step.
 6. A log is in the class that its diameter under bark falls in.
 7. A mistake in my files is pointed out, and never turned into a price.
+
+## Other rules that a user would notice
+
+- Measurements are whole numbers from 1 to 5000 cm or mm, and a rate is at most 1,000,000 kr/m³. Bark and rates have at most two decimals, so that 1.500 is never taken for 1.5.
+- These are refused: a file with no logs, a repeated id, a top thicker than its butt, a defect larger than its log, a missing, unknown or repeated rule, two prices for one diameter, and a class with no price. The first mistake is reported, and nothing is priced.
+- A file that isn't UTF-8 is read as Latin-1, which covers å, ä and ö from a Swedish Excel.
+- The remeasuring list shows the nearest reading in each direction that alters the log, one measure at a time. A log's stake is the largest of those price changes, even if the error reaches further limits. Ties keep the file's order.
+- A log whose class or payable length is in doubt is listed even if no money is at stake, and comes last.
+- `--csv` uses the separator of the logs' file, with decimal commas if that's a semicolon. It gives a class by its bottom, leaves the stake empty for a log that isn't marked, and puts a ' before an id that a spreadsheet would change or run, such as 007.
