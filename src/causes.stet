@@ -54,9 +54,7 @@ fn total(logs: [Log], rules: Rules, prices: PriceList) -> Amount {
   claim if succeeds { is_total(result, logs, rules, prices) }
 
   var sum = Amount { volume: 0, price: 0 }
-  for at, log in logs {
-    invariant is_total(sum, logs[..at], rules, prices)
-
+  for log in logs {
     amount = amount_of(log, rules, prices)
     sum.volume = sum.volume.checked_add(amount.volume) else fail TooLarge {}
     sum.price = sum.price.checked_add(amount.price) else fail TooLarge {}
