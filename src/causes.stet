@@ -46,6 +46,9 @@ pub fn Amount.minus(self, other: Amount) -> Amount {
 }
 
 fn amount_of(log: Log, rules: Rules, prices: PriceList) -> Amount {
+  claim result.volume == pricing.value(log, rules, prices).volume
+  claim result.price == pricing.value(log, rules, prices).price
+
   valuation = pricing.value(log, rules, prices)
   Amount { volume: valuation.volume, price: valuation.price }
 }

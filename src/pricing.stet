@@ -59,6 +59,9 @@ fn paid_top(log: Log, rules: Rules, class: Class) -> Diameter {
 }
 
 pub fn value(log: Log, rules: Rules, prices: PriceList) -> Valuation {
+  claim result.length == rules.lengths.payable(log.length, log.defect_length)
+  claim result.class
+    == rules.classes.class_of(rules.bark.sound_diameter(log.top, log.defect_diameter))
   claim result.volume >= 0 and result.price >= 0
   claim if result.class is none or result.length == 0 { result.volume == 0 and result.price == 0 }
 
