@@ -27,6 +27,11 @@ pub const measuring_order: Order = [:bark, :classes, :length, :shape]
 
 // Reads names with commas between them, such as "shape,length,classes,bark".
 pub fn read_order(names: Str) -> Order? {
+  claim if result is some(order) {
+    order.size == names.parts(',').size
+      and every at, name in names.parts(',') { order[at].name == name.trim() }
+  }
+
   var rules = List<Rule>()
   for name in names.split(',') { rules.push(try Rule.from_name(name.trim())) }
   if is_order(rules) { rules } else { none }
@@ -66,13 +71,25 @@ fn total(logs: [Log], rules: Rules, prices: PriceList) -> Amount {
   sum
 }
 
+spec fn total_volume(logs: [Log], rules: Rules, prices: PriceList) -> CubicMetres {
+  logs.sum(log => amount_of(log, rules, prices).volume)
+}
+
+spec fn total_price(logs: [Log], rules: Rules, prices: PriceList) -> Kronor {
+  logs.sum(log => amount_of(log, rules, prices).price)
+}
+
 spec fn is_total(amount: Amount, logs: [Log], rules: Rules, prices: PriceList) -> Bool {
-  amount.volume == logs.sum(log => amount_of(log, rules, prices).volume)
-    and amount.price == logs.sum(log => amount_of(log, rules, prices).price)
+  amount.volume == total_volume(logs, rules, prices)
+    and amount.price == total_price(logs, rules, prices)
 }
 
 // The buyer's version of each swapped rule, and the seller's of the others.
 fn Terms.mixed(self, swapped: [Rule]) -> Rules {
+  claim every rule: Rule {
+    have_same(result, if swapped.has(rule) { @buyer } else { @seller }, rule)
+  }
+
   Rules {
     bark: if swapped.has(:bark) { @buyer.bark } else { @seller.bark },
     classes: if swapped.has(:classes) { @buyer.classes } else { @seller.classes },
@@ -81,13 +98,19 @@ fn Terms.mixed(self, swapped: [Rule]) -> Rules {
   }
 }
 
-spec fn is_agreed(terms: Terms, rule: Rule) -> Bool {
+spec fn have_same(rules: Rules, other: Rules, rule: Rule) -> Bool {
   match rule {
-    :bark => terms.buyer.bark == terms.seller.bark
-    :classes => terms.buyer.classes == terms.seller.classes
-    :length => terms.buyer.lengths == terms.seller.lengths
-    :shape => terms.buyer.shape == terms.seller.shape
+    :bark => rules.bark == other.bark
+    :classes => rules.classes == other.classes
+    :length => rules.lengths == other.lengths
+    :shape => rules.shape == other.shape
   }
+}
+
+// Whether this is how the logs' total changes when the rules `from` give way to the rules `to`.
+spec fn is_change(change: Amount, logs: [Log], from: Rules, to: Rules, prices: PriceList) -> Bool {
+  change.volume == total_volume(logs, to, prices) - total_volume(logs, from, prices)
+    and change.price == total_price(logs, to, prices) - total_price(logs, from, prices)
 }
 
 pub fn explain(logs: [Log], terms: Terms, order: Order) -> Dispute {
@@ -106,7 +129,28 @@ pub fn explain(logs: [Log], terms: Terms, order: Order) -> Dispute {
 
   claim if succeeds {
     every cause in result.causes {
-      if is_agreed(terms, cause.rule) { cause.change.price == 0 and cause.change.volume == 0 }
+      if have_same(terms.seller, terms.buyer, cause.rule) {
+        cause.change.price == 0 and cause.change.volume == 0
+      }
+    }
+  }
+
+  // Each rule is listed once, in the order that was asked for.
+  claim if succeeds { result.causes.map(cause => cause.rule) == order }
+  claim if succeeds {
+    every rule: Rule { result.causes.count(cause => cause.rule == rule) == 1 }
+  }
+
+  // A cause is what its own swap changes, once the rules above it have been swapped.
+  claim if succeeds {
+    every at, cause in result.causes {
+      is_change(
+        cause.change,
+        logs,
+        terms.mixed(order[..at]),
+        terms.mixed(order[..at + 1]),
+        terms.prices,
+      )
     }
   }
 

@@ -1,4 +1,5 @@
 import ./samples { oak }
+import ./scaling { Classes }
 
 fn price_changes(dispute: Dispute) -> List<(Rule, Kronor)> {
   dispute.causes.map(cause => (cause.rule, cause.change.price))
@@ -40,4 +41,11 @@ test "a load's causes are the sums of its logs' causes" (
     expect cause.change.price
       == logs.sum(log => explain([log], terms, measuring_order).causes[at].change.price)
   }
+}
+
+test "the same classes aren't blamed when they're written at greater length" (logs: List<Log>) {
+  var terms = samples.terms()
+  terms.seller.classes = Classes { ..terms.buyer.classes, limits: [180, 200, 220, 240] }
+  expect explain(logs + [oak], terms, measuring_order).causes[1]
+    == Cause { rule: :classes, change: Amount { volume: 0, price: 0 } }
 }
