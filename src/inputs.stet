@@ -137,7 +137,7 @@ pub fn read_prices(bytes: [u8], rules: BothRules) -> PriceList {
     rows.push(PriceRow { from, rate: row.cell("kr_per_m3").decimal(pricing.max_rate) })
   }
 
-  prices = PriceList { rows: rows.sorted_by(row => row.from) }
+  prices = PriceList(rows)
   if not prices.covers(rules.seller) or not prices.covers(rules.buyer) {
     smallest = min(rules.seller.classes.limits[0], rules.buyer.classes.limits[0])
     fail Problem { message: "there's no price for the class that starts at {smallest} mm" }

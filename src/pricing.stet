@@ -10,16 +10,39 @@ pub type Rate = Kronor where 0 <= it <= max_rate
 
 pub data PriceRow { from: Millimetres, rate: Rate }
 
-// Both parties use the same price list. Its rows are in rising order of diameter.
-pub data PriceList { rows: List<PriceRow> }
+// Both parties use the same price list.
+pub type PriceList { pub readonly rows: List<PriceRow> }
+  // The rows are in rising order of diameter, so no diameter has two prices.
+  claim every j in 0..@rows.size {
+    every i in 0..j { @rows[i].from < @rows[j].from }
+  }
+
+// The rows may come in any order.
+pub fn PriceList.new(rows: [PriceRow]) -> PriceList {
+  proved require rows.all_distinct(row => row.from)
+  claim is_permutation(result.rows, rows)
+
+  PriceList { rows: rows.sorted_by(row => row.from) }
+}
 
 // Whether every class of these rules has a price.
 pub fn PriceList.covers(self, rules: Rules) -> Bool {
   @rows.any(row => row.from <= rules.classes.limits[0])
 }
 
+// Whether this is the rate of the row that starts nearest to the diameter, at or below it.
+spec fn PriceList.charges(self, rate: Rate, diameter: Int) -> Bool {
+  any row in @rows {
+    row.rate == rate
+      and row.from <= diameter
+      and not @rows.any(other => row.from < other.from <= diameter)
+  }
+}
+
 // A class has one price, which is its bottom's, so a rate only ever changes with the class.
 fn PriceList.rate(self, class: Class) -> Rate {
+  claim @charges(result, class.bottom)
+
   row = @rows.last_where(row => row.from <= class.bottom)
     else panic("the price list covers every class")
   row.rate
@@ -62,6 +85,7 @@ pub fn value(log: Log, rules: Rules, prices: PriceList) -> Valuation {
   claim result.length == rules.lengths.payable(log.length, log.defect_length)
   claim result.class
     == rules.classes.class_of(rules.bark.sound_diameter(log.top, log.defect_diameter))
+  claim if result.class is some(class) { prices.charges(result.rate, class.bottom) }
   claim result.volume >= 0 and result.price >= 0
   claim if result.class is none or result.length == 0 { result.volume == 0 and result.price == 0 }
 

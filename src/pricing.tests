@@ -34,6 +34,18 @@ test "a log that's too thin or too short is worth nothing" {
   expect value(Log { ..oak, length: 259 }, buyer(), prices()).price == 0
 }
 
+test "a class is paid at the rate for its bottom, whatever the order of the rows" {
+  rows = [
+    PriceRow { from: 281, rate: 3000 },
+    PriceRow { from: 0, rate: 1000 },
+    PriceRow { from: 280, rate: 500 },
+  ]
+
+  // The oak is 298.32 mm for the buyer, in the class from 280 mm.
+  expect value(oak, buyer(), PriceList(rows)).rate == 500
+  expect value(oak, buyer(), PriceList(rows[..2])).rate == 1000
+}
+
 test "half an öre is rounded up" {
   expect value(oak, buyer(), PriceList { rows: [PriceRow { from: 0, rate: 50 }] }).price == 12.32
 }

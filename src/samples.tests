@@ -22,7 +22,7 @@ pub fn seller() -> Rules {
 }
 
 pub fn prices() -> PriceList {
-  PriceList { rows: [PriceRow { from: 0, rate: 1000 }, PriceRow { from: 300, rate: 2000 }] }
+  PriceList([PriceRow { from: 0, rate: 1000 }, PriceRow { from: 300, rate: 2000 }])
 }
 
 pub fn terms() -> Terms { Terms { seller: seller(), buyer: buyer(), prices: prices() } }
