@@ -4,6 +4,7 @@ import ./pricing { CubicMetres, Kronor, PriceList }
 import ./scaling { Log, Rules }
 
 pub data Terms { seller: Rules, buyer: Rules, prices: PriceList }
+  where prices.covers(seller) and prices.covers(buyer)
 
 pub table Rule | title: Str {
   bark         | "Bark deduction"
@@ -51,6 +52,7 @@ pub fn Amount.minus(self, other: Amount) -> Amount {
 }
 
 fn amount_of(log: Log, rules: Rules, prices: PriceList) -> Amount {
+  require prices.covers(rules)
   claim result.volume == pricing.value(log, rules, prices).volume
   claim result.price == pricing.value(log, rules, prices).price
 
@@ -59,7 +61,9 @@ fn amount_of(log: Log, rules: Rules, prices: PriceList) -> Amount {
 }
 
 fn total(logs: [Log], rules: Rules, prices: PriceList) -> Amount {
+  require prices.covers(rules)
   claim if succeeds { is_total(result, logs, rules, prices) }
+  claim if succeeds { result.volume >= 0 and result.price >= 0 }
 
   var sum = Amount { volume: 0, price: 0 }
   for log in logs {
@@ -86,6 +90,7 @@ spec fn is_total(amount: Amount, logs: [Log], rules: Rules, prices: PriceList) -
 
 // The buyer's version of each swapped rule, and the seller's of the others.
 fn Terms.mixed(self, swapped: [Rule]) -> Rules {
+  claim @prices.covers(result)
   claim every rule: Rule {
     have_same(result, if swapped.has(rule) { @buyer } else { @seller }, rule)
   }
@@ -114,6 +119,7 @@ spec fn is_change(change: Amount, logs: [Log], from: Rules, to: Rules, prices: P
 }
 
 pub fn explain(logs: [Log], terms: Terms, order: Order) -> Dispute {
+  claim never panics
   claim if succeeds {
     is_total(result.seller, logs, terms.seller, terms.prices)
       and is_total(result.buyer, logs, terms.buyer, terms.prices)

@@ -55,16 +55,33 @@ pub data Valuation {
   volume: CubicMetres = 0,
   rate: Rate = 0,
   price: Kronor = 0,
-}
+} where price >= 0
 
 // Pi, times 10^15.
 const scaled_pi = 3_141_592_653_589_793
 
-// The volume of a cone with its tip cut off, pi L (d² + dD + D²) / 12, to the nearest 0.0001 m³.
-// With equal ends, that's a cylinder's.
+// Whether the volume is pi L (r² + rR + R²) / 3 to the nearest 0.0001 m³, with halves going up.
+// That's a cone's with its tip cut off, and with equal ends it's a cylinder's.
+spec fn is_volume(rounded: CubicMetres, top: Diameter, butt: Diameter, length: Int) -> Bool {
+  metre = 10_000_000  // In a Diameter's units.
+  squares = (top.units + butt.units) * (top.units + butt.units) - top.units * butt.units
+  is_rounded(
+    rounded.units,
+    10_000 * 3_141_592_653_589_793 * length * squares,
+    1_000_000_000_000_000 * 100 * (2 * metre) * (2 * metre) * 3,
+  )
+}
+
+// Whether this is the whole number nearest to the fraction, with halves going up.
+spec fn is_rounded(whole: Int, numerator: Int, denominator: Int) -> Bool {
+  (2 * whole - 1) * denominator <= 2 * numerator < (2 * whole + 1) * denominator
+}
+
+// The volume of a cone with its tip cut off, pi L (d² + dD + D²) / 12.
 fn volume(top: Diameter, butt: Diameter, length: Centimetres) -> CubicMetres {
   require 0 <= top <= 10_000 and 0 <= butt <= 10_000
-  claim result >= 0
+  claim 0 <= result <= 4000
+  claim is_volume(result, top, butt, length)
 
   squares = top.units * top.units + top.units * butt.units + butt.units * butt.units
 
@@ -81,11 +98,36 @@ fn paid_top(log: Log, rules: Rules, class: Class) -> Diameter {
   }
 }
 
+// Whether the log has this volume, in this class and at this payable length.
+spec fn is_paid_volume(
+  paid: CubicMetres,
+  log: Log,
+  rules: Rules,
+  class: Class,
+  length: Int,
+) -> Bool {
+  top = match rules.classes.paid {
+    :bottom => Diameter.units(class.bottom * 10_000)
+    :middle => Diameter.units((class.bottom + class.next) * 5000)
+    :measured => rules.bark.sound_diameter(log.top, log.defect_diameter)
+  }
+
+  butt = rules.bark.sound_diameter(log.butt, log.defect_diameter)
+  is_volume(paid, top, if rules.shape is :cone { butt } else { top }, length)
+}
+
 pub fn value(log: Log, rules: Rules, prices: PriceList) -> Valuation {
+  require prices.covers(rules)
+  claim never panics
   claim result.length == rules.lengths.payable(log.length, log.defect_length)
   claim result.class
     == rules.classes.class_of(rules.bark.sound_diameter(log.top, log.defect_diameter))
   claim if result.class is some(class) { prices.charges(result.rate, class.bottom) }
+  claim if result.class is some(class) {
+    is_paid_volume(result.volume, log, rules, class, result.length)
+  }
+
+  claim is_rounded(result.price.units, result.rate.units * result.volume.units, 10_000)
   claim result.volume >= 0 and result.price >= 0
   claim if result.class is none or result.length == 0 { result.volume == 0 and result.price == 0 }
 

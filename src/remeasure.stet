@@ -114,6 +114,7 @@ fn doubts(log: Log, terms: Terms, error: MeasuringError) -> List<Doubt> {
 
 // The logs to remeasure, with the most money at stake first.
 pub fn marks(logs: [Log], terms: Terms, error: MeasuringError) -> List<Mark> {
+  claim never panics
   claim every mark in result {
     mark.at < logs.size and is_in_doubt(logs[mark.at], terms, error)
   }

@@ -27,6 +27,10 @@ pub data Bark { fixed: BarkMillimetres, share: Percent }
 // What's left of an end's diameter without its bark and defects. It may be less than nothing.
 pub fn Bark.sound_diameter(self, over_bark: Millimetres, defect: Millimetres) -> Diameter {
   claim result <= Diameter(over_bark)
+  claim result
+    == Diameter(over_bark - defect)
+      - Diameter.units(100 * @fixed.units)
+      - Diameter.units(over_bark * @share.units)
 
   bark = Diameter.units(@fixed.units * 100 + over_bark * @share.units)
   Diameter(over_bark - defect) - bark
@@ -65,6 +69,7 @@ pub fn Classes.class_of(self, diameter: Diameter) -> Class? {
   require diameter <= 5000
   claim (result is none) == (diameter <= 0 or diameter < Diameter(@limits[0]))
   claim if result is some(class) { @has(class) }
+  claim if result is some(class) { @limits[0] <= class.bottom and class.next <= 2 * max_measure }
   claim if result is some(class) {
     class.bottom * 10_000 <= diameter.units < class.next * 10_000
   }
