@@ -8,9 +8,16 @@ pub data MeasuringError { length: Centimetres, diameter: Millimetres }
 
 pub type Party = seller | buyer
 pub type Measure = top | length
+pub type Offset = Int where -max_measure <= it <= max_measure
 
 // If the measure had been off by `offset`, this party would have valued the log as `after`.
-pub data Doubt { party: Party, measure: Measure, offset: Int, before: Valuation, after: Valuation }
+pub data Doubt {
+  party: Party,
+  measure: Measure,
+  offset: Offset,
+  before: Valuation,
+  after: Valuation,
+}
 
 // A log to remeasure, by its position in the load.
 pub data Mark { at: Size, doubts: List<Doubt> }
@@ -19,13 +26,26 @@ pub fn Doubt.price_change(self) -> Kronor { @after.price - @before.price }
 
 // The most that one of the doubts would change a party's price.
 pub fn Mark.stake(self) -> Kronor {
+  claim every doubt in @doubts { -result <= doubt.after.price - doubt.before.price <= result }
+  claim result == 0
+    or any doubt in @doubts { result == (doubt.after.price - doubt.before.price).abs() }
+
   var most: Kronor = 0
   for doubt in @doubts { most = max(most, doubt.price_change().abs()) }
   most
 }
 
 // Returns none if no log could measure that.
-fn reread(log: Log, measure: Measure, offset: Int) -> Log? {
+fn reread(log: Log, measure: Measure, offset: Offset) -> Log? {
+  // Only that measure changes, except that a butt is never thinner than its top.
+  claim if result is some(other) {
+    other.top == log.top + (if measure is :top { offset } else { 0 })
+      and other.length == log.length + (if measure is :length { offset } else { 0 })
+      and other.butt == max(log.butt, other.top)
+      and other.defect_length == log.defect_length
+      and other.defect_diameter == log.defect_diameter
+  }
+
   match measure {
     :top => {
       top = try Millimetres.of(log.top + offset)
@@ -35,7 +55,7 @@ fn reread(log: Log, measure: Measure, offset: Int) -> Log? {
   }
 }
 
-fn alters(log: Log, rules: Rules, measure: Measure, offset: Int) -> Bool {
+fn alters(log: Log, rules: Rules, measure: Measure, offset: Offset) -> Bool {
   // The claims below rest on this function, so this says what it means without `reread`.
   claim result == match measure {
     :top => Millimetres.of(log.top + offset) is some(top)
@@ -52,8 +72,13 @@ fn alters(log: Log, rules: Rules, measure: Measure, offset: Int) -> Bool {
   }
 }
 
+// Whether no reading between this one and what was measured alters the log.
+spec fn is_nearest(log: Log, rules: Rules, measure: Measure, offset: Offset) -> Bool {
+  every nearer in min(offset + 1, 0)..max(offset, 0) { not alters(log, rules, measure, nearer) }
+}
+
 // The smallest offsets that alter the log, below and above what was measured.
-fn nearest_offsets(log: Log, rules: Rules, measure: Measure, error: Int) -> List<Int> {
+fn nearest_offsets(log: Log, rules: Rules, measure: Measure, error: Int) -> List<Offset> {
   require 0 <= error <= max_measure
   claim every offset in result {
     -error <= offset <= error and alters(log, rules, measure, offset)
@@ -63,7 +88,12 @@ fn nearest_offsets(log: Log, rules: Rules, measure: Measure, error: Int) -> List
     every offset in -error..=error { not alters(log, rules, measure, offset) }
   }
 
-  var offsets = List<Int>()
+  claim every offset in result { is_nearest(log, rules, measure, offset) }
+  claim every offset in -error..=error {
+    if alters(log, rules, measure, offset) { result.any(found => (found < 0) == (offset < 0)) }
+  }
+
+  var offsets = List<Offset>()
   for offset in reverse -error..0 {
     if alters(log, rules, measure, offset) {
       offsets.push(offset)
@@ -103,8 +133,47 @@ spec fn is_in_doubt(log: Log, terms: Terms, error: MeasuringError) -> Bool {
   could_change(log, terms.seller, error) or could_change(log, terms.buyer, error)
 }
 
+spec fn rules_of(party: Party, terms: Terms) -> Rules {
+  if party is :seller { terms.seller } else { terms.buyer }
+}
+
+spec fn error_of(measure: Measure, error: MeasuringError) -> Int {
+  if measure is :top { error.diameter } else { error.length }
+}
+
+// Whether the reading is within its own measure's error, is the nearest that alters the log for
+// the party that's named, and comes with that party's values for the log.
+spec fn Doubt.is_true_of(self, log: Log, terms: Terms, error: MeasuringError) -> Bool {
+  rules = rules_of(@party, terms)
+  -error_of(@measure, error) <= @offset <= error_of(@measure, error)
+    and alters(log, rules, @measure, @offset)
+    and is_nearest(log, rules, @measure, @offset)
+    and @before == pricing.value(log, rules, terms.prices)
+    and reread(log, @measure, @offset) is some(other)
+    and @after == pricing.value(other, rules, terms.prices)
+}
+
+// Whether there's a doubt for each party, measure and direction in which the log could change.
+spec fn leave_none_out(found: [Doubt], log: Log, terms: Terms, error: MeasuringError) -> Bool {
+  every party: Party {
+    every measure: Measure {
+      every offset in -error_of(measure, error)..=error_of(measure, error) {
+        if alters(log, rules_of(party, terms), measure, offset) {
+          found.any(
+            doubt => doubt.party == party
+              and doubt.measure == measure
+              and (doubt.offset < 0) == (offset < 0)
+          )
+        }
+      }
+    }
+  }
+}
+
 fn doubts(log: Log, terms: Terms, error: MeasuringError) -> List<Doubt> {
   claim (result.size > 0) == is_in_doubt(log, terms, error)
+  claim every doubt in result { doubt.is_true_of(log, terms, error) }
+  claim leave_none_out(result, log, terms, error)
 
   doubts_about(log, terms, :seller, :top, error.diameter)
     + doubts_about(log, terms, :seller, :length, error.length)
@@ -123,12 +192,54 @@ pub fn marks(logs: [Log], terms: Terms, error: MeasuringError) -> List<Mark> {
     if is_in_doubt(log, terms, error) { result.any(mark => mark.at == at) }
   }
 
+  // No log is listed twice.
+  claim result.all_distinct(mark => mark.at)
+
+  // Each log comes with the readings that would alter it, and with no others.
+  claim every mark in result {
+    mark.doubts.size > 0
+      and leave_none_out(mark.doubts, logs[mark.at], terms, error)
+      and every doubt in mark.doubts { doubt.is_true_of(logs[mark.at], terms, error) }
+  }
+
+  // Nobody is sent to a log by a line that shows the same class or length before and after.
+  claim every mark in result {
+    every doubt in mark.doubts {
+      match doubt.measure {
+        :top => doubt.before.class != doubt.after.class
+        :length => doubt.before.length != doubt.after.length
+      }
+    }
+  }
+
+  claim every i in 1..result.size { result[i - 1].comes_before(result[i]) }
+
   var found = List<Mark>()
   for at, log in logs {
+    invariant every j in 0..found.size {
+      found[j].at < at and every i in 0..j { found[i].at < found[j].at }
+    }
+
     reasons = doubts(log, terms, error)
     if reasons.size > 0 { found.push(Mark { at, doubts: reasons }) }
   }
 
+  by_stake(found)
+}
+
+fn by_stake(take found: List<Mark>) -> List<Mark> {
+  proved require every j in 0..found.size {
+    every i in 0..j { found[i].at < found[j].at }
+  }
+
+  claim is_permutation(result, old found)
+  claim every i in 1..result.size { result[i - 1].comes_before(result[i]) }
+
   found.sort_by_int(mark => -mark.stake().units)
   found
+}
+
+// The largest stake comes first, and ties keep the load's order.
+spec fn Mark.comes_before(self, other: Mark) -> Bool {
+  @stake() > other.stake() or (@stake() == other.stake() and @at < other.at)
 }

@@ -39,6 +39,14 @@ test "the log with the most at stake comes first" {
   expect found[0].stake() == 319.10
 }
 
+test "logs that tie keep their order, and one with nothing at stake comes last" {
+  // Its payable length is in doubt, but it's too thin to be paid for.
+  twig = Log { length: 255, top: 50, butt: 60 }
+  found = marks([twig, oak, steady, oak], terms(), MeasuringError { length: 1, diameter: 2 })
+  expect found.map(mark => mark.at) == [1, 3, 2, 0]
+  expect found[3].stake() == 0
+}
+
 test "any error can be tried on any log" (log: Log, rules: Rules, error: MeasuringError) {
   for doubt in doubts(log, Terms { ..terms(), buyer: rules }, error) {
     expect (doubt.before.class, doubt.before.length) != (doubt.after.class, doubt.after.length)
