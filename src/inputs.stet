@@ -15,11 +15,43 @@ pub data Load { ids: List<Text>, logs: List<Log>, separator: csv.Separator }
 const log_columns: [Str] = ["id", "length_cm", "top_mm", "butt_mm", "defect_cm", "defect_mm"]
 
 pub fn read_logs(bytes: [u8]) -> Load {
-  file = tables.read(bytes, log_columns)
+  claim if succeeds {
+    tables.read(bytes, log_columns) returns file and result.is_from(file.rows)
+  }
+
+  load_of(tables.read(bytes, log_columns))
+}
+
+// Whether each row has become exactly one log, with that row's id and figures.
+spec fn Load.is_from(self, rows: [tables.Row]) -> Bool {
+  @logs.size == rows.size and every at, row in rows {
+    row.cells.get("id") == @ids[at] and has_figures(@logs[at], row) and is_possible(@logs[at])
+  }
+}
+
+// Whether there are logs, and each has an id of its own.
+spec fn have_own_ids(rows: [tables.Row]) -> Bool {
+  rows.size > 0 and every at, row in rows {
+    row.cells.get("id") != ""
+      and every earlier in 0..at { rows[earlier].cells.get("id") != row.cells.get("id") }
+  }
+}
+
+fn load_of(file: tables.Table) -> Load {
+  claim if succeeds { result.is_from(file.rows) and have_own_ids(file.rows) }
+  claim if have_own_ids(file.rows) and every row in file.rows { describes_a_log(row) } { succeeds }
+
   if file.rows.is_empty() { fail Problem { message: "there are no logs" } }
 
   var lines = Map<Text, Int>(), logs = List<Log>()
-  for row in file.rows {
+  for at, row in file.rows {
+    invariant lines.size == at and logs.size == at
+    invariant every i in 0..at {
+      file.rows[i].cells.get("id") == lines.entry_list()[i].key and lines.entry_list()[i].key != ""
+    }
+
+    invariant every i in 0..at { has_figures(logs[i], file.rows[i]) and is_possible(logs[i]) }
+
     id = row.cell("id")
     if id.text.is_empty() { fail id.must_be("a name or a number") }
     if lines.get(id.text) is some(earlier) {
@@ -33,7 +65,36 @@ pub fn read_logs(bytes: [u8]) -> Load {
   Load { ids: lines.keys(), logs, separator: file.separator }
 }
 
+// Whether the log has the row's figures. An empty defect is 0.
+spec fn has_figures(log: Log, row: tables.Row) -> Bool {
+  row.number("length_cm") == log.length
+    and row.number("top_mm") == log.top
+    and row.number("butt_mm") == log.butt
+    and defect_in(row, "defect_cm") == log.defect_length
+    and defect_in(row, "defect_mm") == log.defect_diameter
+}
+
+spec fn defect_in(row: tables.Row, column: Str) -> Int? {
+  if row.cells.get(column) == "" { 0 } else { row.number(column) }
+}
+
+// A Log's type already keeps its sizes in range, and its top no thicker than its butt.
+spec fn is_possible(log: Log) -> Bool {
+  log.length > 0
+    and log.top > 0
+    and log.defect_length <= log.length
+    and log.defect_diameter <= log.top
+}
+
+spec fn describes_a_log(row: tables.Row) -> Bool {
+  any log: Log { has_figures(log, row) and is_possible(log) }
+}
+
 fn read_log(row: tables.Row) -> Log {
+  claim if succeeds { has_figures(result, row) and is_possible(result) }
+  claim if describes_a_log(row) { succeeds }
+  claim if fails Problem(problem) { problem.line == row.line }
+
   length = row.cell("length_cm").whole_number(1, max_measure)
   top = row.cell("top_mm").whole_number(1, max_measure)
   butt = row.cell("butt_mm").whole_number(1, max_measure)

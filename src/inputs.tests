@@ -26,6 +26,12 @@ test "logs are read, and an empty defect is none" {
   ]
 }
 
+test "logs with the same figures are still separate logs" {
+  load = read_logs(logs_header + "7,428,317,365,,\n07,428,317,365,0,0\n")
+  expect load.ids == ["7", "07"]
+  expect load.logs == [samples.oak, samples.oak]
+}
+
 test "a log that can't be right is refused" {
   expect logs_problem("") == "0: there are no logs"
   expect logs_problem(",428,317,365,,") == "2: id must be a name or a number, but is empty"

@@ -5,7 +5,7 @@ import unicode
 // A mistake in a file. It has no line if it's about the file as a whole.
 pub data Problem { line: Int? = none, message: Text }
 
-pub type Row { pub readonly line: Int, cells: Map<Text, Text> }
+pub type Row { pub readonly line: Int, pub readonly cells: Map<Text, Text> }
 pub data Table { rows: List<Row>, separator: csv.Separator }
 
 // The file must have each of these columns, in any order. Other columns and empty rows are skipped.
@@ -54,8 +54,17 @@ pub fn Cell.must_be(self, wanted: Str) -> Problem {
   Problem { line: @line, message: "{@name} must be {wanted}, but is {found}" }
 }
 
+// What the text says, if it has digits and nothing else.
+pub spec fn number_in(text: Str) -> Int? {
+  if every byte in text.bytes { '0' <= byte <= '9' } { parsed_int(text) } else { none }
+}
+
+pub spec fn Row.number(self, column: Str) -> Int? { number_in(try @cells.get(column)) }
+
 pub fn Cell.whole_number(self, low: Int, high: Int) -> Int {
-  claim if succeeds { low <= result <= high }
+  claim if succeeds { low <= result <= high and number_in(@text) == result }
+  claim if number_in(@text) is some(number) and low <= number <= high { succeeds }
+  claim if fails Problem(problem) { problem.line == @line }
 
   if is_digits(@text) and @text.to_int() is some(number) and low <= number <= high { return number }
   fail @must_be("a whole number from {low} to {high}")
