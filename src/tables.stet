@@ -10,6 +10,12 @@ pub data Table { rows: List<Row>, separator: csv.Separator }
 
 // The file must have each of these columns, in any order. Other columns and empty rows are skipped.
 pub fn read(bytes: [u8], columns: [Str]) -> Table {
+  // No row is read anywhere but in `read_rows`, and the table has just what that found.
+  claim never uses csv.Reader.next except [read_rows, csv.guess_separator, csv.named_reader]
+  claim if succeeds {
+    read_rows.calls.size == 1 and last read_rows returned rows and identical(result.rows, rows)
+  }
+
   // Excel on a Swedish computer doesn't save as UTF-8 unless it's asked to.
   text = if bytes.utf8() is some(utf8) { Text(utf8) } else { Text.from_latin1(bytes) }
   read_text(text, columns) catch csv.ParseError(e) {
@@ -27,18 +33,46 @@ fn read_text(text: Str, columns: [Str]) -> Table {
     }
   }
 
-  var rows = List<Row>()
-  while reader.next() {
-    if reader.row.all(cell => cell.is_blank()) { continue }
-    var cells = Map<Text, Text>()
-    for column in columns {
-      cells[column] = unicode.trim(reader.get(column) else panic("the header has this column"))
-    }
+  Table { rows: read_rows(edit reader, columns), separator }
+}
 
-    rows.push(Row { line: reader.line, cells })
+fn read_rows(edit reader: csv.Reader, columns: [Str]) -> List<Row> {
+  // The result has each of the reader's rows that isn't empty, once and in order, to the very end.
+  claim before csv.Reader.next(_) { current_row.calls.size == csv.Reader.next.calls.size }
+  claim before current_row(_, _) { current_row.calls.size + 1 == csv.Reader.next.calls.size }
+  claim before csv.Reader.next(_) { not csv.Reader.next returned false }
+  claim if succeeds {
+    last csv.Reader.next returned false and csv.Reader.next never failed
   }
 
-  Table { rows, separator }
+  claim if succeeds {
+    identical(result, current_row.calls.filter_map(call => call.result else none))
+  }
+
+  var rows = List<Row>()
+  while reader.next() {
+    if current_row(reader, columns) is some(row) { rows.push(row) }
+  }
+
+  rows
+}
+
+// Returns none if the reader's row is empty.
+fn current_row(reader: csv.Reader, columns: [Str]) -> Row? {
+  claim (result is none) == every cell in reader.row { cell.is_blank() }
+  claim if result is some(row) {
+    row.line == reader.line and every column in columns {
+      reader.get(column) is some(cell) and row.cells.get(column) == unicode.trim(cell)
+    }
+  }
+
+  if reader.row.all(cell => cell.is_blank()) { return none }
+  var cells = Map<Text, Text>()
+  for column in columns {
+    cells[column] = unicode.trim(reader.get(column) else panic("the header has this column"))
+  }
+
+  Row { line: reader.line, cells }
 }
 
 // A cell's text, with what's needed to point at it.
