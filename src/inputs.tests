@@ -32,6 +32,44 @@ test "logs with the same figures are still separate logs" {
   expect load.logs == [samples.oak, samples.oak]
 }
 
+fn possible(log: Log) -> Log {
+  (length, top) = (max(log.length, 1), max(log.top, 1))
+  Log {
+    length,
+    top,
+    butt: max(log.butt, top),
+    defect_length: min(log.defect_length, length),
+    defect_diameter: min(log.defect_diameter, top),
+  }
+}
+
+data SavedRow { log: Log, note: Text, has_gap_above: Bool }
+
+test "a spreadsheet's rows read back, whatever their notes say" (rows: List<SavedRow>) {
+  separator: csv.Separator = each(',', ';')
+  var out = csv.Writer.for_programs(separator)
+  out.write_row(["Butt_mm", "note", "defect_mm", "ID", "top_mm", "defect_cm", "length_cm"])
+  out.write_row(["365", "", "", "first", "317", "", "428"])
+
+  var expected = Load { ids: ["first"], logs: [samples.oak], separator }
+  for at, row in rows {
+    if row.has_gap_above { out.write_row(List.filled(7, Text(""))) }
+    log = possible(row.log)
+    out.write_row([
+      "{log.butt}",
+      row.note,
+      "{log.defect_diameter}",
+      "å{at}",
+      "{log.top}",
+      "{log.defect_length}",
+      "{log.length}",
+    ])
+    expected = Load { ids: expected.ids + ["å{at}"], logs: expected.logs + [log], separator }
+  }
+
+  expect read_logs(out.take_text()) == expected
+}
+
 test "a log that can't be right is refused" {
   expect logs_problem("") == "0: there are no logs"
   expect logs_problem(",428,317,365,,") == "2: id must be a name or a number, but is empty"

@@ -24,9 +24,8 @@ pub fn read(bytes: [u8], columns: [Str]) -> Table {
 }
 
 fn read_text(text: Str, columns: [Str]) -> Table {
-  separator = csv.guess_separator(text)
-  var reader = csv.named_reader(text, separator)
-  reader.rename_columns(name => name.trim().lower_ascii())
+  separator = separator_of(text, columns)
+  var reader = read_header(text, separator)
   for column in columns {
     if not reader.names.any(name => name == column) {
       fail Problem { message: "the first row has no column named {column}" }
@@ -34,6 +33,25 @@ fn read_text(text: Str, columns: [Str]) -> Table {
   }
 
   Table { rows: read_rows(edit reader, columns), separator }
+}
+
+const separators: [csv.Separator] = [',', ';', '\t', '|']
+
+// The header decides, since a note of several lines can mislead a guess that looks at the rows.
+// If it lacks a column under every separator, the guess is good enough for saying which.
+fn separator_of(text: Str, columns: [Str]) -> csv.Separator {
+  for separator in separators {
+    reader = read_header(text, separator) catch csv.ParseError(_) { continue }
+    if columns.all(column => reader.names.any(name => name == column)) { return separator }
+  }
+
+  csv.guess_separator(text)
+}
+
+fn read_header(text: Str, separator: csv.Separator) -> csv.Reader {
+  var reader = csv.named_reader(text, separator)
+  reader.rename_columns(name => name.trim().lower_ascii())
+  reader
 }
 
 fn read_rows(edit reader: csv.Reader, columns: [Str]) -> List<Row> {

@@ -17,6 +17,14 @@ test "a Swedish spreadsheet's file is read, in either encoding" {
   expect cells(concat(["a;b\r\n", [0xe5], ";1,5\r\n"])) == ["2: å/1,5"]
 }
 
+test "the header decides the separator, whatever a note of several lines holds" {
+  expect cells("a;b;note\n1;2;\"kvist, stor\nröta, liten\nkrök, svag\nspricka, djup\"\n")
+    == ["2: 1/2"]
+  expect cells("a,b,note\n1,2,\"\t\n\t\n\t\n\ta\"\n") == ["2: 1/2"]
+  expect cells(each("a\tb\n1\t2\n", "a|b\n1|2\n", "\"a\";\"b\"\n1;2\n")) == ["2: 1/2"]
+  expect cells("a;c\n1;2\n") fails Problem { message: "the first row has no column named b", .. }
+}
+
 test "a missing column or a ragged row is a problem" {
   expect cells("a,c\n1,2\n") fails Problem {
     line: none,
