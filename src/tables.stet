@@ -122,10 +122,20 @@ pub fn Cell.whole_number(self, low: Int, high: Int) -> Int {
   fail @must_be("a whole number from {low} to {high}")
 }
 
+// What the text says, if it's a number with a decimal point or a decimal comma.
+spec fn decimal_in<D: Decimal>(text: Str) -> D? { D.read(text.replace(",", ".")) }
+
+pub spec fn Row.decimal<D: Decimal>(self, column: Str) -> D? {
+  decimal_in<D>(try @cells.get(column))
+}
+
 // Takes a decimal point or a decimal comma. Three places are refused even if they end in zeros,
 // since 1.500 and 1,500 can both mean fifteen hundred.
 pub fn Cell.decimal<D: Decimal>(self, high: D) -> D {
   claim if succeeds { 0 <= result.units <= high.units }
+  claim if succeeds {
+    decimal_in<D>(@text) is some(number) and number.units == result.units
+  }
 
   text = @text.replace(",", ".")
   (whole, fraction) = text.cut('.')
