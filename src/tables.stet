@@ -107,8 +107,8 @@ pub fn Cell.must_be(self, wanted: Str) -> Problem {
 }
 
 // What the text says, if it has digits and nothing else.
-pub spec fn number_in(text: Str) -> Int? {
-  if every byte in text.bytes { '0' <= byte <= '9' } { parsed_int(text) } else { none }
+pub spec fn number_in(text: [u8]) -> Int? {
+  if every byte in text { '0' <= byte <= '9' } { parsed_int(text) } else { none }
 }
 
 pub spec fn Row.number(self, column: Str) -> Int? { number_in(try @cells.get(column)) }
