@@ -42,7 +42,15 @@ pub data Amount { volume: CubicMetres, price: Kronor }
 
 // How the volume and the price changed when this rule was swapped.
 pub data Cause { rule: Rule, change: Amount }
-pub data Dispute { seller: Amount, buyer: Amount, causes: List<Cause> }
+
+pub type Dispute {
+  pub readonly seller: Amount,
+  pub readonly buyer: Amount,
+  pub readonly causes: List<Cause>,
+}
+  // The causes add up exactly to the difference.
+  claim @causes.sum(cause => cause.change.price) == @buyer.price - @seller.price
+  claim @causes.sum(cause => cause.change.volume) == @buyer.volume - @seller.volume
 
 // The logs' total doesn't fit in a number.
 pub data TooLarge {}
@@ -123,14 +131,6 @@ pub fn explain(logs: [Log], terms: Terms, order: Order) -> Dispute {
   claim if succeeds {
     is_total(result.seller, logs, terms.seller, terms.prices)
       and is_total(result.buyer, logs, terms.buyer, terms.prices)
-  }
-
-  claim if succeeds {
-    result.causes.sum(cause => cause.change.price) == result.buyer.price - result.seller.price
-  }
-
-  claim if succeeds {
-    result.causes.sum(cause => cause.change.volume) == result.buyer.volume - result.seller.volume
   }
 
   claim if succeeds {

@@ -2,7 +2,7 @@
 import unicode
 import ./causes { Amount, Dispute, Rule, Terms }
 import ./inputs { Load }
-import ./pricing { Kronor }
+import ./pricing { CubicMetres, Kronor }
 import ./remeasure { Doubt, Mark, MeasuringError }
 import ./scaling { Class, Log, Rules }
 
@@ -13,6 +13,8 @@ pub fn text(
   error: MeasuringError,
   marks: [Mark],
 ) -> Text {
+  claim result.contains(causes_table(dispute))
+
   sections: List<Text> = [
     "Log volume dispute sheet for {load.logs.size.with_noun("log", "logs")}\n",
     rules_table(terms),
@@ -51,6 +53,61 @@ fn describe(rules: Rules, rule: Rule) -> Text {
 }
 
 fn causes_table(dispute: Dispute) -> Text {
+  claim result == unicode.format_table(cause_rows(dispute), [:left, :right, :right])
+
+  unicode.format_table(cause_rows(dispute), [:left, :right, :right])
+}
+
+// The number that a reader sees in a cell. A plus sign may only stand before a number above 0.
+spec fn figure<D: Decimal>(cell: Str) -> D? {
+  digits = cell.strip_prefix("+") else return D.read(cell)
+  if D.read(digits) is some(number) and number.units > 0 { number } else { none }
+}
+
+// Whether someone who reads the row finds this title, volume and price.
+spec fn shows(row: [Text], title: [u8], volume: CubicMetres, price: Kronor) -> Bool {
+  row.size == 3
+    and row[0].bytes == title
+    and figure<CubicMetres>(row[1]) == volume
+    and figure<Kronor>(row[2]) == price
+}
+
+// Whether the causes in a column add up to the difference below them, which is also the buyer's
+// figure less the seller's.
+spec fn adds_up<D: Decimal>(rows: [List<Text>], column: Int) -> Bool {
+  last = rows.size - 1
+  rows.size >= 4
+    and rows[2..last - 1].sum(row => units_in<D>(row, column)) == units_in<D>(rows[last], column)
+    and units_in<D>(rows[last], column)
+      == units_in<D>(rows[last - 1], column) - units_in<D>(rows[1], column)
+}
+
+spec fn units_in<D: Decimal>(row: [Text], column: Int) -> Int {
+  if row.get(column) is some(cell) and figure<D>(cell) is some(number) { number.units } else { 0 }
+}
+
+fn cause_rows(dispute: Dispute) -> List<List<Text>> {
+  claim result.size == dispute.causes.size + 4
+  claim shows(result[1], "By the seller's rules", dispute.seller.volume, dispute.seller.price)
+  claim every at, cause in dispute.causes {
+    shows(result[at + 2], "  " + cause.rule.title, cause.change.volume, cause.change.price)
+  }
+
+  claim shows(
+    result[result.size - 2],
+    "By the buyer's rules",
+    dispute.buyer.volume,
+    dispute.buyer.price,
+  )
+  claim shows(
+    result[result.size - 1],
+    "Difference",
+    dispute.buyer.volume - dispute.seller.volume,
+    dispute.buyer.price - dispute.seller.price,
+  )
+
+  claim adds_up<CubicMetres>(result, 1) and adds_up<Kronor>(result, 2)
+
   var rows: List<List<Text>> = [
     ["Swapping in the buyer's rules, one at a time", "m³", "kr"],
     ["By the seller's rules", "{dispute.seller.volume}", "{dispute.seller.price}"],
@@ -58,7 +115,7 @@ fn causes_table(dispute: Dispute) -> Text {
   for cause in dispute.causes { rows.push(change_row("  {cause.rule.title}", cause.change)) }
   rows.push(["By the buyer's rules", "{dispute.buyer.volume}", "{dispute.buyer.price}"])
   rows.push(change_row("Difference", dispute.buyer.minus(dispute.seller)))
-  unicode.format_table(rows, [:left, :right, :right])
+  rows
 }
 
 fn change_row(title: Str, change: Amount) -> List<Text> {
@@ -66,6 +123,8 @@ fn change_row(title: Str, change: Amount) -> List<Text> {
 }
 
 fn signed<D: Decimal>(number: D) -> Text {
+  claim figure<D>(result) is some(shown) and shown.units == number.units
+
   if number.units > 0 { "+{number.text()}" } else { number.text() }
 }
 
