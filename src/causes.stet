@@ -126,6 +126,14 @@ spec fn is_change(change: Amount, logs: [Log], from: Rules, to: Rules, prices: P
     and change.price == total_price(logs, to, prices) - total_price(logs, from, prices)
 }
 
+// One log's part in the cause at this position of the order.
+pub spec fn share(log: Log, terms: Terms, order: Order, at: Int) -> Kronor {
+  require 0 <= at < order.size
+
+  amount_of(log, terms.mixed(order[..at + 1]), terms.prices).price
+    - amount_of(log, terms.mixed(order[..at]), terms.prices).price
+}
+
 pub fn explain(logs: [Log], terms: Terms, order: Order) -> Dispute {
   claim never panics
   claim if succeeds {
@@ -157,6 +165,13 @@ pub fn explain(logs: [Log], terms: Terms, order: Order) -> Dispute {
         terms.mixed(order[..at + 1]),
         terms.prices,
       )
+    }
+  }
+
+  // --csv prints each log's share, so its columns add up to the sheet's causes.
+  claim if succeeds {
+    every at, cause in result.causes {
+      cause.change.price == logs.sum(log => share(log, terms, order, at))
     }
   }
 

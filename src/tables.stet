@@ -123,7 +123,10 @@ pub fn Cell.whole_number(self, low: Int, high: Int) -> Int {
 }
 
 // What the text says, if it's a number with a decimal point or a decimal comma.
-spec fn decimal_in<D: Decimal>(text: Str) -> D? { D.read(text.replace(",", ".")) }
+pub spec fn decimal_in<D: Decimal>(text: Str) -> D? {
+  if text.size > Size.max_items() { return none }  // Only a proof's text can be that long.
+  D.read(text.replace(",", "."))
+}
 
 pub spec fn Row.decimal<D: Decimal>(self, column: Str) -> D? {
   decimal_in<D>(try @cells.get(column))
