@@ -139,18 +139,44 @@ fn remeasuring(load: Load, error: MeasuringError, marks: [Mark]) -> Text {
   if marks.is_empty() { return "No log is worth remeasuring, given {within}.\n" }
 
   var rows: List<List<Text>> = [["Log", "Measured", "If it were", "Party", "Would change", "kr"]]
-  for mark in marks {
-    for at, doubt in mark.doubts {
-      id = if at == 0 { load.ids[mark.at] } else { "" }
-      rows.push(doubt_row(id, load.logs[mark.at], doubt))
-    }
-  }
+  for mark in marks { rows += mark_rows(load, mark) }
 
   "Worth remeasuring, given {within}: {marks.size} of {load.logs.size}, largest stake first\n"
     + unicode.format_table(rows, [:left, :left, :left, :left, :left, :right])
 }
 
+// A row for each doubt, with the log's id on the first.
+fn mark_rows(load: Load, mark: Mark) -> List<List<Text>> {
+  require mark.at < load.logs.size
+  claim result.size == mark.doubts.size
+  claim every at, doubt in mark.doubts {
+    shows_doubt(result[at], load.logs[mark.at], doubt)
+      and result[at][0] == if at == 0 { load.ids[mark.at] } else { "" }
+  }
+
+  var rows = List<List<Text>>()
+  for at, doubt in mark.doubts {
+    id = if at == 0 { load.ids[mark.at] } else { "" }
+    rows.push(doubt_row(id, load.logs[mark.at], doubt))
+  }
+
+  rows
+}
+
+// Whether the row has the measurement, the other reading, the party and the change in its price.
+spec fn shows_doubt(row: [Text], log: Log, doubt: Doubt) -> Bool {
+  row.size == 6
+    and row[3] == doubt.party.name
+    and figure<Kronor>(row[5]) == doubt.after.price - doubt.before.price
+    and match doubt.measure {
+      :top => row[1] == "top {log.top} mm" and row[2] == "{log.top + doubt.offset} mm"
+      :length => row[1] == "length {log.length} cm" and row[2] == "{log.length + doubt.offset} cm"
+    }
+}
+
 fn doubt_row(id: Str, log: Log, doubt: Doubt) -> List<Text> {
+  claim shows_doubt(result, log, doubt) and result[0] == id
+
   (measured, unit, change) = match doubt.measure {
     :top =>
       (log.top, "mm", "class {class_name(doubt.before.class)} to {class_name(doubt.after.class)}")
