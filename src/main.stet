@@ -45,7 +45,42 @@ fn read_file<T: Owned>(file: cli.File, parse: fn([u8]) -> T fails tables.Problem
   }
 }
 
+// Whether these are the logs, the rules and the prices that were read.
+spec fn were_read(load: inputs.Load, terms: Terms) -> Bool {
+  (last inputs.read_logs returned logs and logs == load)
+    and (last inputs.read_rules returned rules
+      and rules.seller == terms.seller
+      and rules.buyer == terms.buyer)
+    and (last inputs.read_prices returned prices and prices == terms.prices)
+}
+
+spec fn Options.error(self) -> MeasuringError {
+  MeasuringError { length: @length_error, diameter: @diameter_error }
+}
+
 fn report(options: Options, order: Order) -> Text {
+  // What's printed is worked out from what was read, with the errors and the order that were given.
+  claim before sheet.text(load, terms, dispute, error, marks) {
+    were_read(load, terms)
+      and error == options.error()
+      and marks == remeasure.marks(load.logs, terms, error)
+      and dispute == causes.explain(load.logs, terms, order)
+  }
+
+  claim before working.text(load, terms, swaps, marks) {
+    were_read(load, terms)
+      and swaps == order
+      and marks == remeasure.marks(load.logs, terms, options.error())
+  }
+
+  claim if succeeds {
+    if options.csv {
+      last working.text returned text and text == result
+    } else {
+      last sheet.text returned text and text == result
+    }
+  }
+
   load = read_file(options.logs, bytes => inputs.read_logs(bytes))
   rules = read_file(options.rules, bytes => inputs.read_rules(bytes))
   prices = read_file(options.prices, bytes => inputs.read_prices(bytes, rules))
@@ -58,6 +93,14 @@ fn report(options: Options, order: Order) -> Text {
 }
 
 fn main() -> u8 {
+  // A mistake in a file ends in exit code 1, and nothing is priced.
+  claim never uses Stdout except [io.with_stdout, cli.read, cli.report]
+  claim before io.with_stdout(_) { report returned _ }
+  claim if report failed _ { result == 1 }
+  claim if result == 0 {
+    every report(_, _) returned output { io.printed() == output.bytes }
+  }
+
   options = cli.read<Options>("logdispute") catch e { return cli.report(e) }
   order = options.swap_order() else {
     problem =

@@ -1,5 +1,6 @@
 #!/bin/sh
-# Runs the built program on a very large load, and on the largest numbers that it accepts.
+# Runs the built program on a very large load, on the largest numbers that it accepts, and with
+# nowhere to write.
 set -eu
 
 cat > rules.csv <<END
@@ -35,3 +36,12 @@ test "$(wc -l < out)" -eq 100001
 write_logs 1000
 run --length-error 5000 --diameter-error 5000
 grep -q ': 1000 of 1000,' out
+
+# A sheet that couldn't be written isn't reported as a success.
+if [ -w /dev/full ]; then
+  code=0
+  "$PROGRAM" logs.csv --rules rules.csv --prices prices.csv --length-error 0 --diameter-error 0 \
+    > /dev/full 2> err || code=$?
+  test "$code" -eq 3
+  grep -q 'the output is incomplete' err
+fi
