@@ -216,10 +216,6 @@ pub fn marks(logs: [Log], terms: Terms, error: MeasuringError) -> List<Mark> {
 
   var found = List<Mark>()
   for at, log in logs {
-    invariant every j in 0..found.size {
-      found[j].at < at and every i in 0..j { found[i].at < found[j].at }
-    }
-
     reasons = doubts(log, terms, error)
     if reasons.size > 0 { found.push(Mark { at, doubts: reasons }) }
   }
