@@ -72,9 +72,12 @@ fn total(logs: [Log], rules: Rules, prices: PriceList) -> Amount {
   require prices.covers(rules)
   claim if succeeds { is_total(result, logs, rules, prices) }
   claim if succeeds { result.volume >= 0 and result.price >= 0 }
+  claim if logs.size <= 20_000_000 { succeeds }
 
   var sum = Amount { volume: 0, price: 0 }
-  for log in logs {
+  for at, log in logs {
+    invariant sum.volume.units <= at * 40_000_000 and sum.price.units <= at * 400_000_000_000
+
     amount = amount_of(log, rules, prices)
     sum.volume = sum.volume.checked_add(amount.volume) else fail TooLarge {}
     sum.price = sum.price.checked_add(amount.price) else fail TooLarge {}
@@ -136,6 +139,7 @@ pub spec fn share(log: Log, terms: Terms, order: Order, at: Int) -> Kronor {
 
 pub fn explain(logs: [Log], terms: Terms, order: Order) -> Dispute {
   claim never panics
+  claim if logs.size <= 20_000_000 { succeeds }
   claim if succeeds {
     is_total(result.seller, logs, terms.seller, terms.prices)
       and is_total(result.buyer, logs, terms.buyer, terms.prices)

@@ -128,7 +128,7 @@ pub fn value(log: Log, rules: Rules, prices: PriceList) -> Valuation {
   }
 
   claim is_rounded(result.price.units, result.rate.units * result.volume.units, 10_000)
-  claim result.volume >= 0 and result.price >= 0
+  claim 0 <= result.volume <= 4000 and 0 <= result.price <= 4_000_000_000
   claim if result.class is none or result.length == 0 { result.volume == 0 and result.price == 0 }
 
   length = rules.payable_length(log)
