@@ -64,7 +64,7 @@ Proved for all files, logs, rules and orders:
 - **Reading.** Each row of the logs' file that isn't empty becomes exactly one log, with that row's id and figures. Rows are accepted as logs if, and only if, there's at least one, each has an id of its own, and each has figures that a log could have. If the other two files are accepted, each party's rules are those in its own column, and the price list has just the file's prices.
 - **A log's price.** Bark, volume and price are worked out as described above, with π to 15 decimals. A log's class is the one of the party's classes that its diameter falls in. A payable length is the longest that the rule allows, and never more than the log's. The price rows are in rising order, and a class gets the one that starts nearest to its bottom, at or below it. No log has a negative price, and one with no class or no payable length costs nothing.
 - **The causes.** Each party's total is the sum of its logs' values under its own rules. Each rule is listed once, in the order asked for, and its cause is what its own swap changes. The causes add up exactly to the difference, in kronor and in m³, and a rule that's written the same for both causes nothing.
-- **Remeasuring.** A log is marked, once, if and only if a length or a top diameter within the measuring error would alter its class or payable length for one of the parties. Each of its readings is within that measure's error, alters the log for the party named, and is the nearest that does in its direction. No party, measure or direction is left out. The largest stake comes first, and ties keep the file's order.
+- **Remeasuring.** A log is marked, once, if and only if a length or a top diameter within the measuring error would alter its class or payable length for one of the parties. Only readings from 0 to 5000 count. Each of its readings is within that measure's error, alters the log for the party named, and is the nearest that does in its direction. No party, measure or direction is left out. The largest stake comes first, and ties keep the file's order.
 - **The printed figures.** The cells of the sheet's table of causes read back as the totals, the causes and the difference, so they add up as printed. A remeasuring row has its reading, party and price change. `--csv` has one row for each log, whose cells read back as its two prices, its share of each cause, its difference and its stake. The shares add up along the row to the difference, and down each column to the sheet's cause.
 - **The whole run.** What's printed is worked out from the logs, rules and prices that were read, with the errors that were given. If a file is refused, no report is printed and the exit code is 1. Pricing, explaining and marking never panic, and a load of up to 20 million logs is never too large to add up.
 
