@@ -97,6 +97,9 @@ fn main() -> u8 {
   claim never uses Stdout except [io.with_stdout, cli.read, cli.report]
   claim before io.with_stdout(_) { report returned _ }
   claim if report failed _ { result == 1 }
+
+  // Exit code 0 means that the whole report was printed, or else the help.
+  claim if result == 0 { report returned _ or cli.report called }
   claim if result == 0 {
     every report(_, _) returned output { io.printed() == output.bytes }
   }
