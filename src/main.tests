@@ -73,6 +73,26 @@ test "a mistake is reported with its file and line, and no sheet is printed" wit
   })
 }
 
+test "ditto marks don't make a log or a price vanish" with scenarios {
+  with_one_log(() => {
+    message = `a quote mark (") joins several rows into one, so remove it`
+    write_file("prices.csv", "from_mm,kr_per_m3,note\n0,900,oak\n240,1400,\"\n300,2200,\"\n")
+    expect run_command(exactly) == refusal("prices.csv, line 3: {message}")
+
+    write_file(
+      "logs.csv",
+      """
+        id,length_cm,top_mm,butt_mm,defect_cm,defect_mm,note
+        L1,428,317,365,,,sweep
+        L2,352,266,301,,,"
+        L3,471,371,440,,,"
+        L4,310,243,270,,,
+        """,
+    )
+    expect run_command(exactly) == refusal("logs.csv, line 3: {message}")
+  })
+}
+
 test "the measuring error has to be stated" with scenarios {
   with_one_log(() => {
     errors = each("", "--length-error 1", "--length-error 1 --diameter-error=-1")
