@@ -25,6 +25,35 @@ test "the header decides the separator, whatever a note of several lines holds" 
   expect cells("a;c\n1;2\n") fails Problem { message: "the first row has no column named b", .. }
 }
 
+// What a person might type in a column that we don't read.
+table Note  | typed: Str         | is_valid: Bool {
+  empty     | ""                 | true
+  plain     | "rot"              | true
+  two_lines | "\"rot; a, b\n2\"" | true
+  ditto     | "\""               | false
+  unclosed  | "\"rot"            | false
+  inches    | "knot 2\""         | false
+}
+
+test "each typed row is read, or the file is refused" (heading: Note, notes: List<Note>) {
+  separator = each(",", ";", "\t", "|")
+  note_column = each(0..3)
+  var text = "", expected = List<Text>()
+  for at, note in [heading] + notes {
+    var line: List<Text> = if at == 0 { ["a", "b"] } else { ["L{at}", "{at}"] }
+    if at > 0 { expected.push(line.join("/")) }
+    line.insert(note_column, note.typed)
+    text.add("{line.join(separator)}\n")
+  }
+
+  file = read(text, ["a", "b"]) catch Problem(_) {
+    expect not heading.is_valid or notes.any(note => not note.is_valid)
+    return
+  }
+
+  expect file.rows.map(row => "{row.cell("a").text}/{row.cell("b").text}") == expected
+}
+
 test "a missing column or a ragged row is a problem" {
   expect cells("a,c\n1,2\n") fails Problem {
     line: none,
