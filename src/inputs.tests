@@ -43,7 +43,14 @@ fn possible(log: Log) -> Log {
   }
 }
 
-data SavedRow { log: Log, note: Text, has_gap_above: Bool }
+// Such a note can be the very bytes of two rows with ditto marks, which are refused.
+fn could_hold_a_row(note: Str) -> Bool {
+  note.has('\n')
+    and note.bytes.any(byte => byte.is_digit())
+    and max(note.count(","), note.count(";")) >= 6
+}
+
+data SavedRow { log: Log, note: Text, has_gap_above: Bool } where not could_hold_a_row(note)
 
 test "a spreadsheet's rows read back, whatever their notes say" (rows: List<SavedRow>) {
   separator: csv.Separator = each(',', ';')

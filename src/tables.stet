@@ -32,7 +32,9 @@ fn read_text(text: Str, columns: [Str]) -> Table {
     }
   }
 
-  Table { rows: read_rows(edit reader, columns), separator }
+  headings = csv.named_reader(text, separator).names
+  if rows_spanned(headings, separator) > 0 { fail joined_rows(reader.line) }
+  Table { rows: read_rows(edit reader, separator, columns), separator }
 }
 
 const separators: [csv.Separator] = [',', ';', '\t', '|']
@@ -54,7 +56,7 @@ fn read_header(text: Str, separator: csv.Separator) -> csv.Reader {
   reader
 }
 
-fn read_rows(edit reader: csv.Reader, columns: [Str]) -> List<Row> {
+fn read_rows(edit reader: csv.Reader, separator: csv.Separator, columns: [Str]) -> List<Row> {
   // The result has each of the reader's rows that isn't empty, once and in order, to the very end.
   claim before csv.Reader.next(_) { current_row.calls.size == csv.Reader.next.calls.size }
   claim before current_row(_, _) { current_row.calls.size + 1 == csv.Reader.next.calls.size }
@@ -69,10 +71,30 @@ fn read_rows(edit reader: csv.Reader, columns: [Str]) -> List<Row> {
 
   var rows = List<Row>()
   while reader.next() {
+    if rows_spanned(reader.row, separator) > 1 { fail joined_rows(reader.line) }
     if current_row(reader, columns) is some(row) { rows.push(row) }
   }
 
   rows
+}
+
+// To CSV, all that's between two stray quotes, such as ditto marks, is one cell. To tell that from
+// a note of several lines, this counts the lines that have a whole row's cells and two figures.
+fn rows_spanned(cells: [Text], separator: csv.Separator) -> Int {
+  if not cells.any(cell => cell.has('\n')) { return 0 }
+  typed = cells.join("{Char(separator)}")
+  typed.lines().count(line => {
+    parts = line.split(separator).list()
+    parts.size >= cells.size and parts.count(part => is_figure(part)) >= 2
+  })
+}
+
+fn is_figure(cell: Str) -> Bool {
+  is_digits(unicode.trim(cell).replace(",", "").replace(".", ""))
+}
+
+fn joined_rows(line: Int) -> Problem {
+  Problem { line, message: `a quote mark (") joins several rows into one, so remove it` }
 }
 
 // Returns none if the reader's row is empty.

@@ -25,6 +25,11 @@ test "the header decides the separator, whatever a note of several lines holds" 
   expect cells("a;c\n1;2\n") fails Problem { message: "the first row has no column named b", .. }
 }
 
+test "a note of several lines isn't taken for a row just for its separators" {
+  expect cells("a,note,b\n1,\",,,,,\n,\",2\n") == ["2: 1/2"]
+  expect cells("a,b,note\n1,2,\"oak\nagreed 3 March, 2027, by phone\"\n") == ["2: 1/2"]
+}
+
 // What a person might type in a column that we don't read.
 table Note  | typed: Str         | is_valid: Bool {
   empty     | ""                 | true
@@ -40,7 +45,7 @@ test "each typed row is read, or the file is refused" (heading: Note, notes: Lis
   note_column = each(0..3)
   var text = "", expected = List<Text>()
   for at, note in [heading] + notes {
-    var line: List<Text> = if at == 0 { ["a", "b"] } else { ["L{at}", "{at}"] }
+    var line: List<Text> = if at == 0 { ["a", "b"] } else { ["{at}", "{at}.50"] }
     if at > 0 { expected.push(line.join("/")) }
     line.insert(note_column, note.typed)
     text.add("{line.join(separator)}\n")
