@@ -12,6 +12,12 @@ test "columns are found by name, and empty rows are skipped" {
   expect cells("B, note, A\n1,x, 2\n,,\n\n3,,4\n") == ["2: 2/1", "5: 4/3"]
 }
 
+test "other columns may share a name, and an empty row may be anywhere and of any width" {
+  expect cells(each("a,b,note,Note\n1,2,x,y\n", "a,b, , \n1,2,,\n")) == ["2: 1/2"]
+  expect cells(each("a,b\n1,2\n \n", "a,b\n1,2\n,,,\n")) == ["2: 1/2"]
+  expect cells(";\na;b\n1;2\n") == ["3: 1/2"]
+}
+
 test "a Swedish spreadsheet's file is read, in either encoding" {
   expect cells("\u{feff}a;b\r\nå;1,5\r\n") == ["2: å/1,5"]
   expect cells(concat(["a;b\r\n", [0xe5], ";1,5\r\n"])) == ["2: å/1,5"]
