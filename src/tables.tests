@@ -18,6 +18,37 @@ test "other columns may share a name, and an empty row may be anywhere and of an
   expect cells(";\na;b\n1;2\n") == ["3: 1/2"]
 }
 
+table Heading | typed: Str | column: Str {
+  a           | "a"        | "a"
+  b           | "b"        | "b"
+  spaced_b    | " B\u{a0}" | "b"
+  note        | "note"     | "other"
+  spaces      | " "        | "other"
+}
+
+data EmptyRow { position: u8, width: u8 }
+
+test "a file is read if, and only if, it has each needed column once" (
+  headings: List<Heading>,
+  empty_rows: List<EmptyRow>,
+) {
+  separator = each(",", ";", "\t", "|")
+  var lines: List<Text> = [
+    headings.map(heading => heading.typed).join(separator),
+    headings.map(heading => "in {heading.column}").join(separator),
+  ]
+  for row in empty_rows {
+    lines.insert(Int(row.position) % (lines.size + 1), " {separator.repeat(row.width)}")
+  }
+
+  if ["a", "b"].all(column => headings.count(heading => heading.column == column) == 1) {
+    rows = read(lines.join("\n"), ["a", "b"]).rows
+    expect rows.map(row => "{row.cell("a").text}/{row.cell("b").text}") == ["in a/in b"]
+  } else {
+    expect read(lines.join("\n"), ["a", "b"]) fails Problem { .. }
+  }
+}
+
 test "a Swedish spreadsheet's file is read, in either encoding" {
   expect cells("\u{feff}a;b\r\nå;1,5\r\n") == ["2: å/1,5"]
   expect cells(concat(["a;b\r\n", [0xe5], ";1,5\r\n"])) == ["2: å/1,5"]
