@@ -10,8 +10,8 @@ pub data Table { rows: List<Row>, separator: csv.Separator }
 
 // The file must have each of these columns, in any order. Other columns and empty rows are skipped.
 pub fn read(bytes: [u8], columns: [Str]) -> Table {
-  // No row is read anywhere but in `read_rows`, and the table has just what that found.
-  claim never uses csv.Reader.next except [read_rows, csv.guess_separator, csv.named_reader]
+  // Below the header, only `read_rows` reads a row, and the table has just what that found.
+  claim never uses csv.Reader.next except [read_header, read_rows, csv.guess_separator]
   claim if succeeds {
     read_rows.calls.size == 1 and last read_rows returned rows and identical(result.rows, rows)
   }
@@ -23,18 +23,23 @@ pub fn read(bytes: [u8], columns: [Str]) -> Table {
   }
 }
 
+// The columns' names are trimmed, and in lower case.
+data Header { names: List<Text>, separator: csv.Separator }
+
 fn read_text(text: Str, columns: [Str]) -> Table {
   separator = separator_of(text, columns)
-  var reader = read_header(text, separator)
+  var reader = csv.reader(text, separator)
+  names = read_header(edit reader)
   for column in columns {
-    if not reader.names.any(name => name == column) {
-      fail Problem { message: "the first row has no column named {column}" }
+    match names.count(name => name == column) {
+      0 => fail Problem { message: "the first row has no column named {column}" }
+      1 => {}
+      else => fail Problem { line: reader.line, message: "two columns are named {column}" }
     }
   }
 
-  headings = csv.named_reader(text, separator).names
-  if rows_spanned(headings, separator) > 0 { fail joined_rows(reader.line) }
-  Table { rows: read_rows(edit reader, separator, columns), separator }
+  if rows_spanned(reader.row, separator) > 0 { fail joined_rows(reader.line) }
+  Table { rows: read_rows(edit reader, Header { names, separator }, columns), separator }
 }
 
 const separators: [csv.Separator] = [',', ';', '\t', '|']
@@ -43,26 +48,44 @@ const separators: [csv.Separator] = [',', ';', '\t', '|']
 // If it lacks a column under every separator, the guess is good enough for saying which.
 fn separator_of(text: Str, columns: [Str]) -> csv.Separator {
   for separator in separators {
-    reader = read_header(text, separator) catch csv.ParseError(_) { continue }
-    if columns.all(column => reader.names.any(name => name == column)) { return separator }
+    var reader = csv.reader(text, separator)
+    names = read_header(edit reader) catch csv.ParseError(_) { continue }
+    if columns.all(column => names.any(name => name == column)) { return separator }
   }
 
   csv.guess_separator(text)
 }
 
-fn read_header(text: Str, separator: csv.Separator) -> csv.Reader {
-  var reader = csv.named_reader(text, separator)
-  reader.rename_columns(name => name.trim().lower_ascii())
-  reader
+// Returns the names in the first row that isn't empty. `csv.named_reader` won't do, since it
+// refuses a repeated name even in columns that we ignore.
+fn read_header(edit reader: csv.Reader) -> List<Text> {
+  proved require reader.row.is_empty()
+
+  // Only empty rows are passed over.
+  claim before csv.Reader.next(current) {
+    every cell in current.row { cell.is_blank() }
+  }
+
+  while reader.next() {
+    if not is_empty_row(reader.row) {
+      return reader.row.map(name => unicode.trim(name).lower_ascii())
+    }
+  }
+
+  []
 }
 
-fn read_rows(edit reader: csv.Reader, separator: csv.Separator, columns: [Str]) -> List<Row> {
+fn is_empty_row(cells: [Text]) -> Bool { cells.all(cell => cell.is_blank()) }
+
+fn read_rows(edit reader: csv.Reader, header: Header, columns: [Str]) -> List<Row> {
   // The result has each of the reader's rows that isn't empty, once and in order, to the very end.
   claim before csv.Reader.next(_) { current_row.calls.size == csv.Reader.next.calls.size }
-  claim before current_row(_, _) { current_row.calls.size + 1 == csv.Reader.next.calls.size }
+  claim before current_row(_, _, _) { current_row.calls.size + 1 == csv.Reader.next.calls.size }
   claim before csv.Reader.next(_) { not csv.Reader.next returned false }
   claim if succeeds {
-    last csv.Reader.next returned false and csv.Reader.next never failed
+    last csv.Reader.next returned false
+      and csv.Reader.next never failed
+      and current_row never failed
   }
 
   claim if succeeds {
@@ -71,11 +94,42 @@ fn read_rows(edit reader: csv.Reader, separator: csv.Separator, columns: [Str]) 
 
   var rows = List<Row>()
   while reader.next() {
-    if rows_spanned(reader.row, separator) > 1 { fail joined_rows(reader.line) }
-    if current_row(reader, columns) is some(row) { rows.push(row) }
+    if current_row(reader, header, columns) is some(row) { rows.push(row) }
   }
 
   rows
+}
+
+// Returns none if the reader's row is empty.
+fn current_row(reader: csv.Reader, header: Header, columns: [Str]) -> Row? {
+  claim (succeeds and result is none) == every cell in reader.row { cell.is_blank() }
+  claim if succeeds and result is some(row) {
+    row.line == reader.line and reader.row.size == header.names.size and every column in columns {
+      header.names.find_where(name => name == column) is some(at)
+        and row.cells.get(column) == unicode.trim(reader.row[at])
+    }
+  }
+
+  claim if reader.row.size == header.names.size and not reader.row.any(cell => cell.has('\n')) {
+    succeeds
+  }
+
+  if is_empty_row(reader.row) { return none }
+  if rows_spanned(reader.row, header.separator) > 1 { fail joined_rows(reader.line) }
+  if reader.row.size != header.names.size {
+    fail Problem {
+      line: reader.line,
+      message: "a row has a different number of cells than the header",
+    }
+  }
+
+  var cells = Map<Text, Text>()
+  for column in columns {
+    at = header.names.find_where(name => name == column) else panic("the header has this column")
+    cells[column] = unicode.trim(reader.row[at])
+  }
+
+  Row { line: reader.line, cells }
 }
 
 // To CSV, all that's between two stray quotes, such as ditto marks, is one cell. To tell that from
@@ -95,24 +149,6 @@ fn is_figure(cell: Str) -> Bool {
 
 fn joined_rows(line: Int) -> Problem {
   Problem { line, message: `a quote mark (") joins several rows into one, so remove it` }
-}
-
-// Returns none if the reader's row is empty.
-fn current_row(reader: csv.Reader, columns: [Str]) -> Row? {
-  claim (result is none) == every cell in reader.row { cell.is_blank() }
-  claim if result is some(row) {
-    row.line == reader.line and every column in columns {
-      reader.get(column) is some(cell) and row.cells.get(column) == unicode.trim(cell)
-    }
-  }
-
-  if reader.row.all(cell => cell.is_blank()) { return none }
-  var cells = Map<Text, Text>()
-  for column in columns {
-    cells[column] = unicode.trim(reader.get(column) else panic("the header has this column"))
-  }
-
-  Row { line: reader.line, cells }
 }
 
 // A cell's text, with what's needed to point at it.
