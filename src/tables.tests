@@ -54,6 +54,10 @@ test "a Swedish spreadsheet's file is read, in either encoding" {
   expect cells(concat(["a;b\r\n", [0xe5], ";1,5\r\n"])) == ["2: å/1,5"]
 }
 
+test "a Swedish Excel's dashes and apostrophes are kept" {
+  expect cells(concat(["a;b\r\nA", [0x96], "1;Per", [0x92], "s\r\n"])) == ["2: A–1/Per’s"]
+}
+
 test "the header decides the separator, whatever a note of several lines holds" {
   expect cells("a;b;note\n1;2;\"kvist, stor\nröta, liten\nkrök, svag\nspricka, djup\"\n")
     == ["2: 1/2"]
