@@ -24,7 +24,7 @@
 - These are refused: a file with no logs, a repeated id, a top thicker than its butt, a defect larger than its log, a missing, unknown or repeated rule, two prices for one diameter, and a class with no price. The first mistake is reported, and nothing is priced.
 - A quoted cell may have several lines, but if it takes in another line that looks like a row, with as many cells as the header and two figures, the file is refused. Two ditto marks (") do that.
 - A file's separator is the comma, semicolon, tab or bar under which its header has the required columns. Each of those must be there once, but other columns may share a name. Empty rows are skipped, whatever their width, and above the header too.
-- A file that isn't UTF-8 is read as Latin-1, which covers å, ä and ö from a Swedish Excel.
+- A file that isn't UTF-8 is read as Windows-1252, which is what a Swedish Excel saves.
 - The remeasuring list shows the nearest reading in each direction that alters the log, one measure at a time. A log's stake is the largest of those price changes, even if the error reaches further limits. Ties keep the file's order. A reading below 0 or above 5000 isn't tried.
 - A log whose class or payable length is in doubt is listed even if no money is at stake, and comes last.
 - `--csv` uses the separator of the logs' file, with decimal commas if that's a semicolon. It gives a class by its bottom, leaves the stake empty for a log that isn't marked, and puts a ' before an id that a spreadsheet would change or run, such as 007.

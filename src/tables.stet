@@ -1,4 +1,5 @@
 // Reads a table that a person typed or saved from a spreadsheet, and the numbers in its cells.
+import charset
 import csv
 import unicode
 
@@ -17,7 +18,12 @@ pub fn read(bytes: [u8], columns: [Str]) -> Table {
   }
 
   // Excel on a Swedish computer doesn't save as UTF-8 unless it's asked to.
-  text = if bytes.utf8() is some(utf8) { Text(utf8) } else { Text.from_latin1(bytes) }
+  text = if bytes.utf8() is some(utf8) {
+    Text(utf8)
+  } else {
+    charset.table_for(:windows_1252).decode_lossy(bytes)
+  }
+
   read_text(text, columns) catch csv.ParseError(e) {
     fail Problem { line: e.line, message: "{e.kind.message()}" }
   }
