@@ -32,6 +32,13 @@ test "logs with the same figures are still separate logs" {
   expect load.logs == [samples.oak, samples.oak]
 }
 
+test "a log isn't counted twice for a difference in its id that nobody can see" {
+  expect logs_problem("Å1,428,317,365,,\nA\u{30a}1,428,317,365,,").ends_with("is already on line 2")
+  expect logs_problem("L1,428,317,365,,\nL1\u{200e},428,317,365,,")
+    .ends_with("is already on line 2")
+  expect logs_problem("\u{200b},428,317,365,,").starts_with("2: id must be a name or a number")
+}
+
 fn possible(log: Log) -> Log {
   (length, top) = (max(log.length, 1), max(log.top, 1))
   Log {
