@@ -39,6 +39,33 @@ test "a log isn't counted twice for a difference in its id that nobody can see" 
   expect logs_problem("\u{200b},428,317,365,,").starts_with("2: id must be a name or a number")
 }
 
+// A part of an id, and what a reader sees there.
+table IdPart      | typed: Str | seen: Str {
+  a               | "A"        | "A"
+  one             | "1"        | "1"
+  a_ring          | "Å"        | "Å"
+  a_then_ring     | "A\u{30a}" | "Å"
+  space           | "1 1"      | "1 1"
+  no_break_space  | "1\u{a0}1" | "1 1"
+  zero_width      | "\u{200b}" | ""
+  direction_mark  | "\u{200e}" | ""
+  byte_order_mark | "\u{feff}" | ""
+  soft_hyphen     | "\u{ad}"   | ""
+}
+
+type ShortId = List<IdPart> where it.size <= 3  // So that two are often alike.
+
+test "ids are accepted if, and only if, a reader can tell them apart" (
+  one: ShortId,
+  other: ShortId,
+) {
+  ids = [one, other]
+  rows = ids.map(id => "{id.map(part => part.typed).join("")},428,317,365,,\n")
+  seen = ids.map(id => id.map(part => part.seen).join(""))
+  expect (logs_problem(rows.join("")) == "accepted")
+    == (seen[0] != "" and seen[1] != "" and seen[0] != seen[1])
+}
+
 fn possible(log: Log) -> Log {
   (length, top) = (max(log.length, 1), max(log.top, 1))
   Log {
