@@ -22,6 +22,7 @@
 
 - Measurements are whole numbers from 1 to 5000 cm or mm, and a rate is at most 1,000,000 kr/m³. Bark and rates have at most two decimals, so that 1.500 is never taken for 1.5.
 - These are refused: a file with no logs, a repeated id, a top thicker than its butt, a defect larger than its log, a missing, unknown or repeated rule, two prices for one diameter, and a class with no price. The first mistake is reported, and nothing is priced.
+- Two ids are the same if they differ only in invisible characters, in the kind or number of spaces in a gap, or in whether a letter such as Å is one character or two. An id is printed as it was typed.
 - A quoted cell may have several lines, but if it takes in another line that looks like a row, with as many cells as the header and two figures, the file is refused. Two ditto marks (") do that.
 - A file's separator is the comma, semicolon, tab or bar under which its header has the required columns. Each of those must be there once, but other columns may share a name. Empty rows are skipped, whatever their width, and above the header too.
 - A file that isn't UTF-8 is read as Windows-1252, which is what a Swedish Excel saves.

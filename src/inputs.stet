@@ -1,5 +1,6 @@
 // Reads the three files: the logs, both parties' rules and the price list.
 import csv
+import unicode
 import ./pricing { Kronor, PriceList, PriceRow }
 import ./scaling {
   Bark, Classes, Hundredths, Lengths, Limits, Log, Millimetres, PaidDiameter, Rules, Shape,
@@ -29,11 +30,22 @@ spec fn Load.is_from(self, rows: [tables.Row]) -> Bool {
   }
 }
 
+// An id as a reader sees it, with nothing invisible, and one way to write a letter or a space.
+fn as_seen(id: Str) -> Text {
+  var visible = ""
+  for char in id.chars {
+    if not unicode.is_default_ignorable(char) { visible.push_char(char) }
+  }
+
+  unicode.nfc(unicode.words(visible).join(" "))
+}
+
+spec fn seen_id(row: tables.Row) -> Text? { as_seen(try row.cells.get("id")) }
+
 // Whether there are logs, and each has an id of its own.
 spec fn have_own_ids(rows: [tables.Row]) -> Bool {
   rows.size > 0 and every at, row in rows {
-    row.cells.get("id") != ""
-      and every earlier in 0..at { rows[earlier].cells.get("id") != row.cells.get("id") }
+    seen_id(row) != "" and every earlier in 0..at { seen_id(rows[earlier]) != seen_id(row) }
   }
 }
 
@@ -43,26 +55,29 @@ fn load_of(file: tables.Table) -> Load {
 
   if file.rows.is_empty() { fail Problem { message: "there are no logs" } }
 
-  var lines = Map<Text, Int>(), logs = List<Log>()
+  var lines = Map<Text, Int>(), ids = List<Text>(), logs = List<Log>()
   for at, row in file.rows {
-    invariant lines.size == at and logs.size == at
+    invariant lines.size == at and ids.size == at and logs.size == at
+    invariant every i in 0..at { file.rows[i].cells.get("id") == ids[i] }
     invariant every i in 0..at {
-      file.rows[i].cells.get("id") == lines.entry_list()[i].key and lines.entry_list()[i].key != ""
+      seen_id(file.rows[i]) == lines.entry_list()[i].key and lines.entry_list()[i].key != ""
     }
 
     invariant every i in 0..at { has_figures(logs[i], file.rows[i]) and is_possible(logs[i]) }
 
     id = row.cell("id")
-    if id.text.is_empty() { fail id.must_be("a name or a number") }
-    if lines.get(id.text) is some(earlier) {
+    seen = as_seen(id.text)
+    if seen.is_empty() { fail id.must_be("a name or a number") }
+    if lines.get(seen) is some(earlier) {
       fail Problem { line: row.line, message: "log {id.text} is already on line {earlier}" }
     }
 
-    lines[id.text] = row.line
+    lines[seen] = row.line
+    ids.push(id.text)
     logs.push(read_log(row))
   }
 
-  Load { ids: lines.keys(), logs, separator: file.separator }
+  Load { ids, logs, separator: file.separator }
 }
 
 // Whether the log has the row's figures. An empty defect is 0.
