@@ -131,9 +131,9 @@ test "--csv answers semicolons with decimal commas, and no id runs as a formula"
   })
 }
 
-test "--csv marks an id that a spreadsheet would change as a number" with scenarios {
+test "--csv marks an id that a spreadsheet would change as a number or a date" with scenarios {
   with_one_log(() => {
-    id = each("007", "3-4", "E1")
+    id = each("007", "3-4", "E1", "MAR12", "maj-12")
     write_file("logs.csv", logs_header + "{id},428,317,365,,\n")
     expect csv_without_quotes(exactly).lines()[1].starts_with("'{id},")
   })
