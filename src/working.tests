@@ -26,6 +26,21 @@ test "the causes add up along each row, and down each column to the sheet's" (
   expect sums == causes.explain(logs, terms, order).causes.map(cause => cause.change.price)
 }
 
+fn printed_ids(ids: List<Text>) -> List<Text> {
+  load = Load { ids, logs: List.filled(ids.size, samples.oak), separator: ';' }
+  rows = csv.rows(text(load, samples.terms(), causes.measuring_order, []), ';')
+  rows[1..].map(row => row[0])
+}
+
+test "an id with a month and a number is marked, and no other word is" (number: u8) {
+  dates = "jan feb mar apr maj may jun jul aug sep sept okt oct nov dec mars march juli augusti"
+  word = each("{dates} l ma mark ek oak".words().list())
+  cased = each(Text(word), word.upper_ascii())
+  gap = each("", "-", " ", "/")
+  id = each("{cased}{gap}{number}", "{number}{gap}{cased}")
+  expect printed_ids(["L", id])[1] == if dates.words().has(word) { "'{id}" } else { id }
+}
+
 fn printed(reader: csv.Reader, column: Str) -> Kronor {
   cell = reader.get(column) else panic("the header has this column")
   Kronor.read(cell.replace(",", ".")) else panic("the cell is an amount")
