@@ -28,4 +28,4 @@
 - A file that isn't UTF-8 is read as Windows-1252, which is what a Swedish Excel saves.
 - The remeasuring list shows the nearest reading in each direction that alters the log, one measure at a time. A log's stake is the largest of those price changes, even if the error reaches further limits. Ties keep the file's order. A reading below 0 or above 5000 isn't tried.
 - A log whose class or payable length is in doubt is listed even if no money is at stake, and comes last.
-- `--csv` uses the separator of the logs' file, with decimal commas if that's a semicolon. It gives a class by its bottom, leaves the stake empty for a log that isn't marked, and puts a ' before an id that a spreadsheet would change or run, such as 007.
+- `--csv` uses the separator of the logs' file, with decimal commas if that's a semicolon. It gives a class by its bottom, leaves the stake empty for a log that isn't marked, and puts a ' before an id that a spreadsheet would change or run, such as 007. If an id could pass for a date in Swedish or English, such as MAR12, every id in that load that mixes letters and digits gets one.

@@ -1,5 +1,6 @@
 // The working behind the sheet, as a spreadsheet with a row for each log.
 import csv
+import unicode
 import ./causes { Order, Terms }
 import ./inputs { Load }
 import ./pricing { Kronor, Valuation }
@@ -25,7 +26,7 @@ pub fn text(load: Load, terms: Terms, order: Order, marks: [Mark]) -> Text {
   }
 
   stakes = Map.of(marks, mark => (mark.at, mark.stake()))
-  var out = csv.Writer.for_people(load.separator, [:words], line_ending: :lf)
+  var out = csv.Writer.for_people(load.separator, [id_format(load.ids)], line_ending: :lf)
   out.write_row(header(order))
   for at, log in load.logs {
     out.write_row(log_row(load.ids[at], log, terms, order, stakes.get(at), load.separator))
@@ -33,6 +34,22 @@ pub fn text(load: Load, terms: Terms, order: Order, marks: [Mark]) -> Text {
 
   // Without a byte-order mark, Excel garbles å, ä and ö.
   "\u{feff}{out.take_text()}"
+}
+
+// :codes puts a ' before nearly any id with a digit, even L1, and Excel shows it. So it's only for
+// loads with an id such as MAR12, which :words would let turn into a date.
+fn id_format(ids: [Text]) -> csv.ColumnFormat {
+  if ids.any(id => names_a_month(id)) { :codes } else { :words }
+}
+
+const months: [Str] = [
+  "januari", "january", "februari", "february", "mars", "march", "april", "maj", "may", "juni",
+  "june", "juli", "july", "augusti", "september", "oktober", "october", "november", "december",
+]
+
+fn names_a_month(id: Str) -> Bool {
+  word = unicode.trim_where(id, char => not unicode.is_letter(char)).lower_ascii()
+  word.size >= 3 and months.any(month => month.starts_with(word))
 }
 
 // Where a reader finds the amounts in kronor.
