@@ -17,8 +17,12 @@ const log_columns: [Str] = ["id", "length_cm", "top_mm", "butt_mm", "defect_cm",
 
 pub fn read_logs(bytes: [u8]) -> Load {
   claim if succeeds {
-    tables.read(bytes, log_columns) returns file and result.is_from(file.rows)
+    tables.read(bytes, log_columns) returns file
+      and result.is_from(file.rows)
+      and have_own_ids(file.rows)
   }
+
+  claim if tables.read(bytes, log_columns) returns file and are_valid_logs(file.rows) { succeeds }
 
   load_of(tables.read(bytes, log_columns))
 }
@@ -49,9 +53,13 @@ spec fn have_own_ids(rows: [tables.Row]) -> Bool {
   }
 }
 
+spec fn are_valid_logs(rows: [tables.Row]) -> Bool {
+  have_own_ids(rows) and every row in rows { describes_a_log(row) }
+}
+
 fn load_of(file: tables.Table) -> Load {
   claim if succeeds { result.is_from(file.rows) and have_own_ids(file.rows) }
-  claim if have_own_ids(file.rows) and every row in file.rows { describes_a_log(row) } { succeeds }
+  claim if are_valid_logs(file.rows) { succeeds }
 
   if file.rows.is_empty() { fail Problem { message: "there are no logs" } }
 

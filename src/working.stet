@@ -65,6 +65,7 @@ spec fn is_header(row: [Text], order: Order) -> Bool {
     and row[seller_column] == "seller_kr"
     and row[buyer_column] == "buyer_kr"
     and row[difference_column] == "difference_kr"
+    and row[stake_column] == "remeasure_stake_kr"
     and every at, rule in order { row[first_cause_column + at].bytes == rule.name + "_kr" }
 }
 
