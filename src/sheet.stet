@@ -14,6 +14,7 @@ pub fn text(
   marks: [Mark],
 ) -> Text {
   claim result.contains(causes_table(dispute))
+  claim result.contains(remeasuring(load, error, marks))
 
   sections: List<Text> = [
     "Log volume dispute sheet for {load.logs.size.with_noun("log", "logs")}\n",
@@ -134,15 +135,27 @@ fn verdict(difference: Kronor) -> Text {
   "The buyer's price is {difference.abs()} kr {direction} the seller's.\n"
 }
 
+const doubt_alignments: [unicode.Align] = [:left, :left, :left, :left, :left, :right]
+
 fn remeasuring(load: Load, error: MeasuringError, marks: [Mark]) -> Text {
+  claim if marks.size > 0 {
+    result.ends_with(unicode.format_table(remeasuring_rows(load, marks), doubt_alignments))
+  }
+
   within = "a measuring error of ±{error.length} cm and ±{error.diameter} mm"
   if marks.is_empty() { return "No log is worth remeasuring, given {within}.\n" }
 
+  "Worth remeasuring, given {within}: {marks.size} of {load.logs.size}, largest stake first\n"
+    + unicode.format_table(remeasuring_rows(load, marks), doubt_alignments)
+}
+
+fn remeasuring_rows(load: Load, marks: [Mark]) -> List<List<Text>> {
+  // Below the headings are each marked log's rows, in order, and no others.
+  claim result.size > 0 and result[1..] == marks.flat_map(mark => mark_rows(load, mark))
+
   var rows: List<List<Text>> = [["Log", "Measured", "If it were", "Party", "Would change", "kr"]]
   for mark in marks { rows += mark_rows(load, mark) }
-
-  "Worth remeasuring, given {within}: {marks.size} of {load.logs.size}, largest stake first\n"
-    + unicode.format_table(rows, [:left, :left, :left, :left, :left, :right])
+  rows
 }
 
 // A row for each doubt, with the log's id on the first.
