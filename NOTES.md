@@ -7,6 +7,9 @@
 - **Can the parties disagree about defects or the price list?** The spec gives them no rules for these, so both are shared, and neither is ever a cause.
 - **Which end decides a log's class?** The top, which is the small end. A cylinder has the top's diameter. A cone's butt loses its bark and defects, but isn't rounded to a class.
 - **Whose class or payable length counts for remeasuring?** Either party's. The measuring error applies to the length and the top diameter, and not to the size of a defect.
+- **Should a log's stake be the most that the measuring error could move its price?** We take the nearest reading that alters it, one measure at a time. So by the example's rules, a log of 254 cm and 189 mm has a stake of 0.00 and comes last, though 1 cm and 1 mm more together make it worth 62.10 kr. This only affects the list's order and amounts, and not which logs are on it.
+- **May a cone be worth less than a cylinder?** If the top is paid at its class's middle, a log with little taper has a butt that's thinner than that. We use the butt as it is. It could be raised to the paid top instead.
+- **Are L1 and l1 the same log?** We count them as two, as we do 7 and 07. They could be refused as a repeated id instead.
 
 ## Rules that must always hold
 

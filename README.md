@@ -37,7 +37,7 @@ L4   top 243 mm  241 mm      seller  class 220-229 to 210-219    -4.86
 - `--csv` prints each log's classes, lengths, volumes, prices and causes for a spreadsheet, in place of the sheet.
 - `--order shape,length,classes,bark` swaps the rules in another order. Rules act on each other, so that moves money between the causes, but leaves their sum alone.
 
-It exits with 1 for a mistake in a file, 2 for a wrong command line, and 3 if the output can't be written.
+It exits with 1 for a mistake in a file, 2 for a wrong command line, and 3 if the output can't be written. A closed pipe, as with `| head`, ends it quietly with 141.
 
 ## The files
 
@@ -61,11 +61,11 @@ All three are CSV, with commas or semicolons, and decimal points or decimal comm
 
 Proved for all files, logs, rules and orders:
 
-- **Reading.** Each row of the logs' file that isn't empty becomes exactly one log, with that row's id and figures. Rows are accepted as logs if, and only if, there's at least one, each has an id of its own, and each has figures that a log could have. If the other two files are accepted, each party's rules are those in its own column, and the price list has just the file's prices.
+- **Reading.** Each row of the logs' file that isn't empty becomes exactly one log, with that row's id and figures. Rows are accepted as logs if, and only if, there's at least one, each has an id of its own, and each has figures that a log could have. Which ids count as the same is only tested. If the other two files are accepted, each party's rules are those in its own column, and the price list has just the file's prices.
 - **A log's price.** Bark, volume and price are worked out as described above, with π to 15 decimals. A log's class is the one of the party's classes that its diameter falls in. A payable length is the longest that the rule allows, and never more than the log's. The price rows are in rising order, and a class gets the one that starts nearest to its bottom, at or below it. No log has a negative price, and one with no class or no payable length costs nothing.
 - **The causes.** Each party's total is the sum of its logs' values under its own rules. Each rule is listed once, in the order asked for, and its cause is what its own swap changes. The causes add up exactly to the difference, in kronor and in m³, and a rule that's written the same for both causes nothing.
 - **Remeasuring.** A log is marked, once, if and only if a length or a top diameter within the measuring error would alter its class or payable length for one of the parties. Only readings from 0 to 5000 count. Each of its readings is within that measure's error, alters the log for the party named, and is the nearest that does in its direction. No party, measure or direction is left out. The largest stake comes first, and ties keep the file's order.
-- **The printed figures.** The cells of the sheet's table of causes read back as the totals, the causes and the difference, so they add up as printed. A remeasuring row has its reading, party and price change. `--csv` has one row for each log, whose cells read back as its two prices, its share of each cause, its difference and its stake. The shares add up along the row to the difference, and down each column to the sheet's cause.
+- **The printed figures.** The cells of the sheet's table of causes read back as the totals, the causes and the difference, so they add up as printed. The remeasuring table has the marked logs in order, and no others, with a row for each reading that gives its party and price change. `--csv` has one row for each log, whose cells read back as its two prices, its share of each cause, its difference and its stake. The shares add up along the row to the difference, and down each column to the sheet's cause.
 - **The whole run.** What's printed is worked out from the logs, rules and prices that were read, with the errors that were given. If a file is refused, no report is printed and the exit code is 1. Pricing, explaining and marking never panic, and a load of up to 20 million logs is never too large to add up.
 
 The proofs start at the rows and cells that the CSV library reads, and stop at the cells that are handed to the libraries that lay out a table or write CSV. Outside the pricing, explaining and marking, they cover only the runs that don't panic.
@@ -73,8 +73,9 @@ The proofs start at the rows and cells that the CSV library reads, and stop at t
 Only tested, by worked examples, by generated files that are read back, and against a separate model in exact fractions (test/model.py):
 
 - Reading the command line and opening the right files, and finding a file's encoding, separator, columns and cells.
+- That stray quotes, such as ditto marks, don't hide a row from the CSV library.
 - That valid rules and prices are accepted, that a number such as 1.500 is refused, and the messages for mistakes.
-- Laying out the tables and quoting the CSV, and that every marked log's rows get into the remeasuring table.
+- Laying out the tables and quoting the CSV, and marking the ids that a spreadsheet would change.
 - The sheet's table of rules, its sentences and its "Would change" column, and the classes, lengths, volumes and rates in `--csv`.
 - That classes which are the same but written differently, such as `180 200` and `180 200 220`, cause nothing.
 
