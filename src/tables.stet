@@ -140,6 +140,7 @@ fn current_row(reader: csv.Reader, header: Header, columns: [Str]) -> Row? {
 
 // To CSV, all that's between two stray quotes, such as ditto marks, is one cell. To tell that from
 // a note of several lines, this counts the lines that have a whole row's cells and two figures.
+// It returns 0 if there's only one line.
 fn rows_spanned(cells: [Text], separator: csv.Separator) -> Int {
   if not cells.any(cell => cell.has('\n')) { return 0 }
   typed = cells.join("{Char(separator)}")
@@ -149,8 +150,9 @@ fn rows_spanned(cells: [Text], separator: csv.Separator) -> Int {
   })
 }
 
+// A mistyped one, such as 2 200, counts too.
 fn is_figure(cell: Str) -> Bool {
-  is_digits(unicode.trim(cell).replace(",", "").replace(".", ""))
+  unicode.trim(cell).get(0) is some(first) and first.is_digit()
 }
 
 fn joined_rows(line: Int) -> Problem {

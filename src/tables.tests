@@ -71,6 +71,11 @@ test "a note of several lines isn't taken for a row just for its separators" {
   expect cells("a,b,note\n1,2,\"oak\nagreed 3 March, 2027, by phone\"\n") == ["2: 1/2"]
 }
 
+test "ditto marks don't hide a row with a mistyped figure" {
+  figure = each("2 200", "2200 kr")
+  expect cells("a,b,note\n0,900,\"\n300,{figure},\"\n") fails Problem { line: 2, .. }
+}
+
 // What a person might type in a column that we don't read.
 table Note  | typed: Str         | is_valid: Bool {
   empty     | ""                 | true
