@@ -1,5 +1,4 @@
 // Reads a table that a person typed or saved from a spreadsheet, and the numbers in its cells.
-import charset
 import csv
 import unicode
 
@@ -18,15 +17,27 @@ pub fn read(bytes: [u8], columns: [Str]) -> Table {
   }
 
   // Excel on a Swedish computer doesn't save as UTF-8 unless it's asked to.
-  text = if bytes.utf8() is some(utf8) {
-    Text(utf8)
-  } else {
-    charset.table_for(:windows_1252).decode_lossy(bytes)
-  }
-
+  text = if bytes.utf8() is some(utf8) { Text(utf8) } else { from_windows_1252(bytes) }
   read_text(text, columns) catch csv.ParseError(e) {
     fail Problem { line: e.line, message: "{e.kind.message()}" }
   }
+}
+
+// Windows-1252 is Latin-1 but for the bytes from 0x80 to 0x9f, five of which mean nothing.
+const windows_chars: [Char; 32] = [
+  '€', '\u{fffd}', '‚', 'ƒ', '„', '…', '†', '‡',
+  'ˆ', '‰', 'Š', '‹', 'Œ', '\u{fffd}', 'Ž', '\u{fffd}',
+  '\u{fffd}', '‘', '’', '“', '”', '•', '–', '—',
+  '˜', '™', 'š', '›', 'œ', '\u{fffd}', 'ž', 'Ÿ',
+]
+
+fn from_windows_1252(bytes: [u8]) -> Text {
+  var text = ""
+  for byte in bytes {
+    text.push_char(if byte is 0x80..=0x9f { windows_chars[byte - 0x80] } else { Char(byte) })
+  }
+
+  text
 }
 
 // The columns' names are trimmed, and in lower case.
