@@ -41,7 +41,7 @@ It exits with 1 for a mistake in a file, 2 for a wrong command line, and 3 if th
 
 ## The files
 
-All three are CSV, with commas or semicolons, and decimal points or decimal commas. Start from the ones in example/.
+All three are CSV, with commas or semicolons, and decimal points or decimal commas. Start from the ones in example/. A file must have one encoding throughout, UTF-8 or Windows-1252, since a mix garbles its ids with no warning. UTF-16 files are refused, and so are CR-only files, whose lines end in a carriage return alone.
 
 **Logs** have an `id`, a `length_cm`, and the diameters over bark at the small and large ends, `top_mm` and `butt_mm`. `defect_cm` and `defect_mm` are what defects take off the length and the diameter, and may be empty. Other columns are ignored.
 

@@ -132,3 +132,24 @@ test "a decimal has a point or a comma, and can't be taken for thousands" {
   expect cell(each("1.500", "1,500", "1 500", "1,5.0", "", "1.", "-1", "1e2", "2000.01"))
     .decimal(most) fails Problem { .. }
 }
+
+fn utf16(ascii: Str) -> List<u8> {
+  var bytes: List<u8> = [0xff, 0xfe]
+  for byte in ascii.bytes { bytes.put_le16(byte) }
+  bytes
+}
+
+test "UTF-16 and CR-only files are refused" {
+  expect cells(utf16("a,b\n1,2\n")) fails Problem {
+    message: "the first row has no column named a",
+    ..,
+  }
+
+  // In UTF-16, a zero byte comes between the CR and the LF.
+  expect cells(utf16("a,b\r\n1,2\r\n")) fails Problem {
+    message: "a CR isn't followed by an LF",
+    ..,
+  }
+
+  expect cells("a,b\r1,2\r") fails Problem { message: "a CR isn't followed by an LF", .. }
+}
