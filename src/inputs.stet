@@ -8,40 +8,49 @@ import ./scaling {
 }
 import ./tables { Cell, Problem }
 
-// Each log's id is at the log's position.
-pub data Load { ids: List<Text>, logs: List<Log>, separator: csv.Separator }
+// One file's logs. Each log's id is at the log's position.
+pub data LogList { ids: List<Text>, logs: List<Log>, separator: csv.Separator }
   where ids.size == logs.size
 
 // The defects' columns are required, so that a misspelled heading can't make them vanish.
 const log_columns: [Str] = ["id", "length_cm", "top_mm", "butt_mm", "defect_cm", "defect_mm"]
 
-pub fn read_logs(bytes: [u8]) -> Load {
+pub fn read_logs(bytes: [u8]) -> LogList {
   claim if succeeds {
     tables.read(bytes, log_columns) returns file
       and result.is_from(file.rows)
       and have_own_ids(file.rows)
   }
 
+  claim if succeeds { are_distinct(result.ids) }
   claim if tables.read(bytes, log_columns) returns file and are_valid_logs(file.rows) { succeeds }
 
-  load_of(tables.read(bytes, log_columns))
+  list_of(tables.read(bytes, log_columns))
 }
 
 // Whether each row has become exactly one log, with that row's id and figures.
-spec fn Load.is_from(self, rows: [tables.Row]) -> Bool {
+spec fn LogList.is_from(self, rows: [tables.Row]) -> Bool {
   @logs.size == rows.size and every at, row in rows {
     row.cells.get("id") == @ids[at] and has_figures(@logs[at], row) and is_possible(@logs[at])
   }
 }
 
 // An id as a reader sees it, with nothing invisible, and one way to write a letter or a space.
-fn as_seen(id: Str) -> Text {
+pub fn as_seen(id: Str) -> Text {
   var visible = ""
   for char in id.chars {
     if not unicode.is_default_ignorable(char) { visible.push_char(char) }
   }
 
   unicode.nfc(unicode.words(visible).join(" "))
+}
+
+pub spec fn is_same_id(id: Str, other: Str) -> Bool { as_seen(id) == as_seen(other) }
+
+pub spec fn are_distinct(ids: [Text]) -> Bool {
+  every at, id in ids {
+    every earlier in 0..at { not is_same_id(ids[earlier], id) }
+  }
 }
 
 spec fn seen_id(row: tables.Row) -> Text? { as_seen(try row.cells.get("id")) }
@@ -57,7 +66,7 @@ spec fn are_valid_logs(rows: [tables.Row]) -> Bool {
   have_own_ids(rows) and every row in rows { describes_a_log(row) }
 }
 
-fn load_of(file: tables.Table) -> Load {
+fn list_of(file: tables.Table) -> LogList {
   claim if succeeds { result.is_from(file.rows) and have_own_ids(file.rows) }
   claim if are_valid_logs(file.rows) { succeeds }
 
@@ -85,7 +94,7 @@ fn load_of(file: tables.Table) -> Load {
     logs.push(read_log(row))
   }
 
-  Load { ids, logs, separator: file.separator }
+  LogList { ids, logs, separator: file.separator }
 }
 
 // Whether the log has the row's figures. An empty defect is 0.

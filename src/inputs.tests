@@ -18,18 +18,18 @@ fn prices_problem(rows: Str) -> Text {
 }
 
 test "logs are read, and an empty defect is none" {
-  load = read_logs(logs_header + "B,428,317,365,,\nA,300,200,200,30,10\n")
-  expect load.ids == ["B", "A"]
-  expect load.logs == [
+  list = read_logs(logs_header + "B,428,317,365,,\nA,300,200,200,30,10\n")
+  expect list.ids == ["B", "A"]
+  expect list.logs == [
     samples.oak,
     Log { length: 300, top: 200, butt: 200, defect_length: 30, defect_diameter: 10 },
   ]
 }
 
 test "logs with the same figures are still separate logs" {
-  load = read_logs(logs_header + "7,428,317,365,,\n07,428,317,365,0,0\n")
-  expect load.ids == ["7", "07"]
-  expect load.logs == [samples.oak, samples.oak]
+  list = read_logs(logs_header + "7,428,317,365,,\n07,428,317,365,0,0\n")
+  expect list.ids == ["7", "07"]
+  expect list.logs == [samples.oak, samples.oak]
 }
 
 test "a log isn't counted twice for a difference in its id that nobody can see" {
@@ -92,7 +92,7 @@ test "a spreadsheet's rows read back, whatever their notes say" (rows: List<Save
   out.write_row(["Butt_mm", "note", "defect_mm", "ID", "top_mm", "defect_cm", "length_cm"])
   out.write_row(["365", "", "", "first", "317", "", "428"])
 
-  var expected = Load { ids: ["first"], logs: [samples.oak], separator }
+  var expected = LogList { ids: ["first"], logs: [samples.oak], separator }
   for at, row in rows {
     if row.has_gap_above { out.write_row(List.filled(7, Text(""))) }
     log = possible(row.log)
@@ -105,7 +105,7 @@ test "a spreadsheet's rows read back, whatever their notes say" (rows: List<Save
       "{log.defect_length}",
       "{log.length}",
     ])
-    expected = Load { ids: expected.ids + ["å{at}"], logs: expected.logs + [log], separator }
+    expected = LogList { ids: expected.ids + ["å{at}"], logs: expected.logs + [log], separator }
   }
 
   expect read_logs(out.take_text()) == expected

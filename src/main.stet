@@ -46,7 +46,7 @@ fn read_file<T: Owned>(file: cli.File, parse: fn([u8]) -> T fails tables.Problem
 }
 
 // Whether these are the logs, the rules and the prices that were read.
-spec fn were_read(load: inputs.Load, terms: Terms) -> Bool {
+spec fn were_read(load: inputs.LogList, terms: Terms) -> Bool {
   (last inputs.read_logs returned logs and logs == load)
     and (last inputs.read_rules returned rules
       and rules.seller == terms.seller

@@ -1,13 +1,13 @@
 // The dispute sheet, as text to print and put in front of both parties.
 import unicode
 import ./causes { Amount, Dispute, Rule, Terms }
-import ./inputs { Load }
+import ./inputs { LogList }
 import ./pricing { CubicMetres, Kronor }
 import ./remeasure { Doubt, Mark, MeasuringError }
 import ./scaling { Class, Log, Rules }
 
 pub fn text(
-  load: Load,
+  load: LogList,
   terms: Terms,
   dispute: Dispute,
   error: MeasuringError,
@@ -137,7 +137,7 @@ fn verdict(difference: Kronor) -> Text {
 
 const doubt_alignments: [unicode.Align] = [:left, :left, :left, :left, :left, :right]
 
-fn remeasuring(load: Load, error: MeasuringError, marks: [Mark]) -> Text {
+fn remeasuring(load: LogList, error: MeasuringError, marks: [Mark]) -> Text {
   claim if marks.size > 0 {
     result.ends_with(unicode.format_table(remeasuring_rows(load, marks), doubt_alignments))
   }
@@ -149,7 +149,7 @@ fn remeasuring(load: Load, error: MeasuringError, marks: [Mark]) -> Text {
     + unicode.format_table(remeasuring_rows(load, marks), doubt_alignments)
 }
 
-fn remeasuring_rows(load: Load, marks: [Mark]) -> List<List<Text>> {
+fn remeasuring_rows(load: LogList, marks: [Mark]) -> List<List<Text>> {
   // Below the headings are each marked log's rows, in order, and no others.
   claim result.size > 0 and result[1..] == marks.flat_map(mark => mark_rows(load, mark))
 
@@ -159,7 +159,7 @@ fn remeasuring_rows(load: Load, marks: [Mark]) -> List<List<Text>> {
 }
 
 // A row for each doubt, with the log's id on the first.
-fn mark_rows(load: Load, mark: Mark) -> List<List<Text>> {
+fn mark_rows(load: LogList, mark: Mark) -> List<List<Text>> {
   require mark.at < load.logs.size
   claim result.size == mark.doubts.size
   claim every at, doubt in mark.doubts {

@@ -2,7 +2,7 @@
 import csv
 import unicode
 import ./causes { Order, Terms }
-import ./inputs { Load }
+import ./inputs { LogList }
 import ./pricing { Kronor, Valuation }
 import ./remeasure { Mark }
 import ./scaling { Log }
@@ -10,7 +10,7 @@ import ./tables
 
 // It has the separator of the logs' file, and decimal commas if that's a semicolon, so that it
 // opens in the spreadsheet that the logs came from.
-pub fn text(load: Load, terms: Terms, order: Order, marks: [Mark]) -> Text {
+pub fn text(load: LogList, terms: Terms, order: Order, marks: [Mark]) -> Text {
   // The header is written first, and then one row for each log, in the file's order.
   claim if succeeds { csv.Writer.write_row.calls.size == load.logs.size + 1 }
   claim before csv.Writer.write_row(_, row) {

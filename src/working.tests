@@ -10,7 +10,7 @@ test "the causes add up along each row, and down each column to the sheet's" (
   separator: csv.Separator = each(',', ';')
   terms = Terms { seller, buyer, prices: samples.prices() }
   order: Order = [:length, :bark, :shape, :classes]
-  load = Load { ids: List.filled_by(logs.size, at => "log, {at};"), logs, separator }
+  load = LogList { ids: List.filled_by(logs.size, at => "log, {at};"), logs, separator }
 
   var reader = csv.named_reader(text(load, terms, order, []), separator)
   var ids = List<Text>(), sums = List.filled(order.size, Kronor(0))
@@ -27,7 +27,7 @@ test "the causes add up along each row, and down each column to the sheet's" (
 }
 
 fn printed_ids(ids: List<Text>) -> List<Text> {
-  load = Load { ids, logs: List.filled(ids.size, samples.oak), separator: ';' }
+  load = LogList { ids, logs: List.filled(ids.size, samples.oak), separator: ';' }
   rows = csv.rows(text(load, samples.terms(), causes.measuring_order, []), ';')
   rows[1..].map(row => row[0])
 }

@@ -1,0 +1,54 @@
+// The load: each log that either party lists, with both parties' figures for it.
+import csv
+import ./inputs { LogList, are_distinct, as_seen, is_same_id }
+import ./scaling { Log }
+import ./tables { Problem }
+
+// What each party's list says about one log.
+pub data Entries { seller: Log?, buyer: Log? } where seller is not none or buyer is not none
+
+// Each log's id is at the log's position.
+pub data Load { ids: List<Text>, logs: List<Entries>, separator: csv.Separator }
+  where ids.size == logs.size
+
+// The buyer's logs in their order, then those that only the seller lists, in theirs.
+pub fn matched(buyer: LogList, seller: LogList) -> Load {
+  proved require are_distinct(buyer.ids) and are_distinct(seller.ids)
+  claim succeeds == seller.ids.any(id => has_id(buyer, id))
+  claim if succeeds { result.is_match_of(buyer, seller) }
+
+  var positions = Map<Text, Size>()
+  for at, id in buyer.ids { positions[as_seen(id)] = at }
+
+  var ids = buyer.ids, logs = buyer.logs.map(log => Entries { seller: none, buyer: log })
+  for at, log in seller.logs {
+    if positions.get(as_seen(seller.ids[at])) is some(position) {
+      logs[position].seller = log
+    } else {
+      ids.push(seller.ids[at])
+      logs.push(Entries { seller: log, buyer: none })
+    }
+  }
+
+  if logs.size == buyer.logs.size + seller.logs.size {
+    fail Problem { message: "this list and the buyer's have no id in common" }
+  }
+
+  Load { ids, logs, separator: buyer.separator }
+}
+
+spec fn has_id(list: LogList, id: Str) -> Bool { list.ids.any(own => is_same_id(own, id)) }
+
+// Whether this is the list's log with that id, or none if it has no such log.
+spec fn is_entry(entry: Log?, list: LogList, id: Str) -> Bool {
+  log = entry else return not has_id(list, id)
+  any at, own in list.ids { is_same_id(own, id) and list.logs[at] == log }
+}
+
+pub spec fn Load.is_match_of(self, buyer: LogList, seller: LogList) -> Bool {
+  @separator == buyer.separator
+    and @ids == buyer.ids + seller.ids.filter(id => not has_id(buyer, id))
+    and every at, log in @logs {
+      is_entry(log.buyer, buyer, @ids[at]) and is_entry(log.seller, seller, @ids[at])
+    }
+}
