@@ -4,12 +4,35 @@ import ./inputs { LogList, are_distinct, as_seen, is_same_id }
 import ./scaling { Log }
 import ./tables { Problem }
 
+pub type Party = seller | buyer
+
 // What each party's list says about one log.
 pub data Entries { seller: Log?, buyer: Log? } where seller is not none or buyer is not none
+
+pub fn Entries.listed_by(self, party: Party) -> Log? {
+  match party {
+    :seller => @seller
+    :buyer => @buyer
+  }
+}
 
 // Each log's id is at the log's position.
 pub data Load { ids: List<Text>, logs: List<Entries>, separator: csv.Separator }
   where ids.size == logs.size
+
+// Without a list from the seller, both parties go by the buyer's.
+pub fn of_one_list(take list: LogList) -> Load {
+  claim result.is_just(old list)
+
+  logs = list.logs.map(log => Entries { seller: log, buyer: log })
+  Load { ids: list.ids, logs, separator: list.separator }
+}
+
+pub spec fn Load.is_just(self, list: LogList) -> Bool {
+  @separator == list.separator
+    and @ids == list.ids
+    and every at, log in @logs { log.seller == list.logs[at] and log.buyer == list.logs[at] }
+}
 
 // The buyer's logs in their order, then those that only the seller lists, in theirs.
 pub fn matched(buyer: LogList, seller: LogList) -> Load {

@@ -4,6 +4,7 @@ import io
 import system
 import ./causes { Order, Terms }
 import ./inputs
+import ./loads
 import ./remeasure { MeasuringError }
 import ./scaling { Centimetres, Millimetres }
 import ./sheet
@@ -46,8 +47,8 @@ fn read_file<T: Owned>(file: cli.File, parse: fn([u8]) -> T fails tables.Problem
 }
 
 // Whether these are the logs, the rules and the prices that were read.
-spec fn were_read(load: inputs.LogList, terms: Terms) -> Bool {
-  (last inputs.read_logs returned logs and logs == load)
+spec fn were_read(list: inputs.LogList, terms: Terms) -> Bool {
+  (last inputs.read_logs returned logs and logs == list)
     and (last inputs.read_rules returned rules
       and rules.seller == terms.seller
       and rules.buyer == terms.buyer)
@@ -61,16 +62,18 @@ spec fn Options.error(self) -> MeasuringError {
 fn report(options: Options, order: Order) -> Text {
   // What's printed is worked out from what was read, with the errors and the order that were given.
   claim before sheet.text(load, terms, dispute, error, marks) {
-    were_read(load, terms)
+    last inputs.read_logs returned list
+      and were_read(list, terms)
+      and load.is_just(list)
       and error == options.error()
       and marks == remeasure.marks(load.logs, terms, error)
-      and dispute == causes.explain(load.logs, terms, order)
+      and dispute == causes.explain(list.logs, terms, order)
   }
 
-  claim before working.text(load, terms, swaps, marks) {
-    were_read(load, terms)
+  claim before working.text(list, terms, swaps, marks) {
+    were_read(list, terms)
       and swaps == order
-      and marks == remeasure.marks(load.logs, terms, options.error())
+      and marks == remeasure.marks(loads.of_one_list(list).logs, terms, options.error())
   }
 
   claim if succeeds {
@@ -81,15 +84,16 @@ fn report(options: Options, order: Order) -> Text {
     }
   }
 
-  load = read_file(options.logs, bytes => inputs.read_logs(bytes))
+  list = read_file(options.logs, bytes => inputs.read_logs(bytes))
   rules = read_file(options.rules, bytes => inputs.read_rules(bytes))
   prices = read_file(options.prices, bytes => inputs.read_prices(bytes, rules))
   terms = Terms { seller: rules.seller, buyer: rules.buyer, prices }
   error = MeasuringError { length: options.length_error, diameter: options.diameter_error }
 
+  load = loads.of_one_list(list)
   marks = remeasure.marks(load.logs, terms, error)
-  if options.csv { return working.text(load, terms, order, marks) }
-  sheet.text(load, terms, causes.explain(load.logs, terms, order), error, marks)
+  if options.csv { return working.text(list, terms, order, marks) }
+  sheet.text(load, terms, causes.explain(list.logs, terms, order), error, marks)
 }
 
 fn main() -> u8 {

@@ -1,19 +1,20 @@
 // Finds the logs that lie so near a limit that a second measurement could fall on its other side.
 import ./causes { Terms }
+import ./loads { Entries, Party }
 import ./pricing { Kronor, Valuation }
 import ./scaling { Centimetres, Log, Millimetres, Rules, max_measure }
 
 // How far off a measurement may be, in either direction.
 pub data MeasuringError { length: Centimetres, diameter: Millimetres }
 
-pub type Party = seller | buyer
 pub type Measure = top | length
 pub type Offset = Int where -max_measure <= it <= max_measure
 
-// If the measure had been off by `offset`, this party would have valued the log as `after`.
+// If what this party measured had been off by `offset`, it would have valued the log as `after`.
 pub data Doubt {
   party: Party,
   measure: Measure,
+  measured: Int,
   offset: Offset,
   before: Valuation,
   after: Valuation,
@@ -111,7 +112,19 @@ fn nearest_offsets(log: Log, rules: Rules, measure: Measure, error: Int) -> List
   offsets
 }
 
-fn doubts_about(log: Log, terms: Terms, party: Party, measure: Measure, error: Int) -> List<Doubt> {
+fn doubts_about(
+  entries: Entries,
+  terms: Terms,
+  party: Party,
+  measure: Measure,
+  error: Int,
+) -> List<Doubt> {
+  log = entries.listed_by(party) else return []
+  measured = match measure {
+    :top => log.top
+    :length => log.length
+  }
+
   rules = match party {
     :seller => terms.seller
     :buyer => terms.buyer
@@ -120,7 +133,8 @@ fn doubts_about(log: Log, terms: Terms, party: Party, measure: Measure, error: I
   nearest_offsets(log, rules, measure, error).map(offset => {
     other = reread(log, measure, offset) else panic("only a possible reading alters a log")
     before = pricing.value(log, rules, terms.prices)
-    Doubt { party, measure, offset, before, after: pricing.value(other, rules, terms.prices) }
+    after = pricing.value(other, rules, terms.prices)
+    Doubt { party, measure, measured, offset, before, after }
   })
 }
 
@@ -129,8 +143,13 @@ spec fn could_change(log: Log, rules: Rules, error: MeasuringError) -> Bool {
     or (any offset in -error.length..=error.length { alters(log, rules, :length, offset) })
 }
 
-spec fn is_in_doubt(log: Log, terms: Terms, error: MeasuringError) -> Bool {
-  could_change(log, terms.seller, error) or could_change(log, terms.buyer, error)
+spec fn is_in_doubt(entries: Entries, terms: Terms, error: MeasuringError) -> Bool {
+  (entries.seller is some(sellers) and could_change(sellers, terms.seller, error))
+    or (entries.buyer is some(buyers) and could_change(buyers, terms.buyer, error))
+}
+
+spec fn entry_of(party: Party, entries: Entries) -> Log? {
+  if party is :seller { entries.seller } else { entries.buyer }
 }
 
 spec fn rules_of(party: Party, terms: Terms) -> Rules {
@@ -142,10 +161,12 @@ spec fn error_of(measure: Measure, error: MeasuringError) -> Int {
 }
 
 // Whether the reading is within its own measure's error, is the nearest that alters the log for
-// the party that's named, and comes with that party's values for the log.
-spec fn Doubt.is_true_of(self, log: Log, terms: Terms, error: MeasuringError) -> Bool {
+// the party that's named, and comes with that party's figure and values for the log.
+spec fn Doubt.is_true_of(self, entries: Entries, terms: Terms, error: MeasuringError) -> Bool {
+  log = entry_of(@party, entries) else return false
   rules = rules_of(@party, terms)
   -error_of(@measure, error) <= @offset <= error_of(@measure, error)
+    and @measured == (if @measure is :top { log.top } else { log.length })
     and alters(log, rules, @measure, @offset)
     and is_nearest(log, rules, @measure, @offset)
     and @before == pricing.value(log, rules, terms.prices)
@@ -154,11 +175,17 @@ spec fn Doubt.is_true_of(self, log: Log, terms: Terms, error: MeasuringError) ->
 }
 
 // Whether there's a doubt for each party, measure and direction in which the log could change.
-spec fn leave_none_out(found: [Doubt], log: Log, terms: Terms, error: MeasuringError) -> Bool {
+spec fn leave_none_out(
+  found: [Doubt],
+  entries: Entries,
+  terms: Terms,
+  error: MeasuringError,
+) -> Bool {
   every party: Party {
     every measure: Measure {
       every offset in -error_of(measure, error)..=error_of(measure, error) {
-        if alters(log, rules_of(party, terms), measure, offset) {
+        if entry_of(party, entries) is some(log)
+            and alters(log, rules_of(party, terms), measure, offset) {
           found.any(
             doubt => doubt.party == party
               and doubt.measure == measure
@@ -170,19 +197,19 @@ spec fn leave_none_out(found: [Doubt], log: Log, terms: Terms, error: MeasuringE
   }
 }
 
-fn doubts(log: Log, terms: Terms, error: MeasuringError) -> List<Doubt> {
-  claim (result.size > 0) == is_in_doubt(log, terms, error)
-  claim every doubt in result { doubt.is_true_of(log, terms, error) }
-  claim leave_none_out(result, log, terms, error)
+fn doubts(entries: Entries, terms: Terms, error: MeasuringError) -> List<Doubt> {
+  claim (result.size > 0) == is_in_doubt(entries, terms, error)
+  claim every doubt in result { doubt.is_true_of(entries, terms, error) }
+  claim leave_none_out(result, entries, terms, error)
 
-  doubts_about(log, terms, :seller, :top, error.diameter)
-    + doubts_about(log, terms, :seller, :length, error.length)
-    + doubts_about(log, terms, :buyer, :top, error.diameter)
-    + doubts_about(log, terms, :buyer, :length, error.length)
+  doubts_about(entries, terms, :seller, :top, error.diameter)
+    + doubts_about(entries, terms, :seller, :length, error.length)
+    + doubts_about(entries, terms, :buyer, :top, error.diameter)
+    + doubts_about(entries, terms, :buyer, :length, error.length)
 }
 
 // The logs to remeasure, with the most money at stake first.
-pub fn marks(logs: [Log], terms: Terms, error: MeasuringError) -> List<Mark> {
+pub fn marks(logs: [Entries], terms: Terms, error: MeasuringError) -> List<Mark> {
   claim never panics
   claim every mark in result {
     mark.at < logs.size and is_in_doubt(logs[mark.at], terms, error)

@@ -1,5 +1,6 @@
 // Rules, prices and logs that several modules' tests share.
 import ./causes { Terms }
+import ./loads { Entries }
 import ./pricing { PriceList, PriceRow }
 import ./scaling { Bark, Classes, Lengths, Log, Rules }
 
@@ -28,6 +29,9 @@ pub fn prices() -> PriceList {
 pub fn terms() -> Terms { Terms { seller: seller(), buyer: buyer(), prices: prices() } }
 
 pub const oak = Log { length: 428, top: 317, butt: 365 }
+
+// Both parties list these logs, with the same figures.
+pub fn agreed(logs: [Log]) -> List<Entries> { logs.map(log => Entries { seller: log, buyer: log }) }
 
 // The same rules and prices, as files.
 pub const rules_file = """

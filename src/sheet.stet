@@ -1,13 +1,13 @@
 // The dispute sheet, as text to print and put in front of both parties.
 import unicode
 import ./causes { Amount, Dispute, Rule, Terms }
-import ./inputs { LogList }
+import ./loads { Load }
 import ./pricing { CubicMetres, Kronor }
 import ./remeasure { Doubt, Mark, MeasuringError }
-import ./scaling { Class, Log, Rules }
+import ./scaling { Class, Rules }
 
 pub fn text(
-  load: LogList,
+  load: Load,
   terms: Terms,
   dispute: Dispute,
   error: MeasuringError,
@@ -137,7 +137,7 @@ fn verdict(difference: Kronor) -> Text {
 
 const doubt_alignments: [unicode.Align] = [:left, :left, :left, :left, :left, :right]
 
-fn remeasuring(load: LogList, error: MeasuringError, marks: [Mark]) -> Text {
+fn remeasuring(load: Load, error: MeasuringError, marks: [Mark]) -> Text {
   claim if marks.size > 0 {
     result.ends_with(unicode.format_table(remeasuring_rows(load, marks), doubt_alignments))
   }
@@ -149,7 +149,7 @@ fn remeasuring(load: LogList, error: MeasuringError, marks: [Mark]) -> Text {
     + unicode.format_table(remeasuring_rows(load, marks), doubt_alignments)
 }
 
-fn remeasuring_rows(load: LogList, marks: [Mark]) -> List<List<Text>> {
+fn remeasuring_rows(load: Load, marks: [Mark]) -> List<List<Text>> {
   // Below the headings are each marked log's rows, in order, and no others.
   claim result.size > 0 and result[1..] == marks.flat_map(mark => mark_rows(load, mark))
 
@@ -159,47 +159,46 @@ fn remeasuring_rows(load: LogList, marks: [Mark]) -> List<List<Text>> {
 }
 
 // A row for each doubt, with the log's id on the first.
-fn mark_rows(load: LogList, mark: Mark) -> List<List<Text>> {
+fn mark_rows(load: Load, mark: Mark) -> List<List<Text>> {
   require mark.at < load.logs.size
   claim result.size == mark.doubts.size
   claim every at, doubt in mark.doubts {
-    shows_doubt(result[at], load.logs[mark.at], doubt)
-      and result[at][0] == if at == 0 { load.ids[mark.at] } else { "" }
+    shows_doubt(result[at], doubt) and result[at][0] == if at == 0 { load.ids[mark.at] } else { "" }
   }
 
   var rows = List<List<Text>>()
   for at, doubt in mark.doubts {
     id = if at == 0 { load.ids[mark.at] } else { "" }
-    rows.push(doubt_row(id, load.logs[mark.at], doubt))
+    rows.push(doubt_row(id, doubt))
   }
 
   rows
 }
 
 // Whether the row has the measurement, the other reading, the party and the change in its price.
-spec fn shows_doubt(row: [Text], log: Log, doubt: Doubt) -> Bool {
+spec fn shows_doubt(row: [Text], doubt: Doubt) -> Bool {
   row.size == 6
     and row[3] == doubt.party.name
     and figure<Kronor>(row[5]) == doubt.after.price - doubt.before.price
     and match doubt.measure {
-      :top => row[1] == "top {log.top} mm" and row[2] == "{log.top + doubt.offset} mm"
-      :length => row[1] == "length {log.length} cm" and row[2] == "{log.length + doubt.offset} cm"
+      :top => row[1] == "top {doubt.measured} mm" and row[2] == "{doubt.measured + doubt.offset} mm"
+      :length =>
+        row[1] == "length {doubt.measured} cm" and row[2] == "{doubt.measured + doubt.offset} cm"
     }
 }
 
-fn doubt_row(id: Str, log: Log, doubt: Doubt) -> List<Text> {
-  claim shows_doubt(result, log, doubt) and result[0] == id
+fn doubt_row(id: Str, doubt: Doubt) -> List<Text> {
+  claim shows_doubt(result, doubt) and result[0] == id
 
-  (measured, unit, change) = match doubt.measure {
-    :top =>
-      (log.top, "mm", "class {class_name(doubt.before.class)} to {class_name(doubt.after.class)}")
-    :length => (log.length, "cm", "payable {doubt.before.length} to {doubt.after.length} cm")
+  (unit, change) = match doubt.measure {
+    :top => ("mm", "class {class_name(doubt.before.class)} to {class_name(doubt.after.class)}")
+    :length => ("cm", "payable {doubt.before.length} to {doubt.after.length} cm")
   }
 
   [
     id,
-    "{doubt.measure} {measured} {unit}",
-    "{measured + doubt.offset} {unit}",
+    "{doubt.measure} {doubt.measured} {unit}",
+    "{doubt.measured + doubt.offset} {unit}",
     "{doubt.party}",
     change,
     signed(doubt.price_change()),

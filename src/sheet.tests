@@ -1,4 +1,5 @@
 import ./samples
+import ./scaling { Log }
 
 // The number at the end of the line, or `from_end` words before it.
 fn printed<D: Decimal>(line: Str, from_end: Int) -> D {
