@@ -1,10 +1,20 @@
-// Explains the difference between two prices, by swapping the seller's rules for the buyer's one at
-// a time.
+// Explains the difference between two prices, by swapping the seller's list and rules for the
+// buyer's, one part at a time.
+import ./loads { Entries, list_of }
 import ./pricing { CubicMetres, Kronor, PriceList }
 import ./scaling { Log, Rules }
 
 pub data Terms { seller: Rules, buyer: Rules, prices: PriceList }
   where prices.covers(seller) and prices.covers(buyer)
+
+// The ways in which the two lists can differ. They're swapped before the rules, in this order.
+pub table ListSwap  | title: Str {
+  only_seller       | "Logs only the seller lists"
+  only_buyer        | "Logs only the buyer lists"
+  measured_length   | "Measured lengths"
+  measured_diameter | "Measured diameters"
+  defects           | "Defects"
+}
 
 pub table Rule | title: Str {
   bark         | "Bark deduction"
@@ -41,16 +51,23 @@ pub fn read_order(names: Str) -> Order? {
 pub data Amount { volume: CubicMetres, price: Kronor }
 
 // How the volume and the price changed when this rule was swapped.
-pub data Cause { rule: Rule, change: Amount }
+pub data RuleCause { rule: Rule, change: Amount }
+
+pub data ListCause { swap: ListSwap, change: Amount }
 
 pub type Dispute {
   pub readonly seller: Amount,
   pub readonly buyer: Amount,
-  pub readonly causes: List<Cause>,
+  pub readonly list_causes: List<ListCause> = [],  // Empty without a list from the seller.
+  pub readonly rule_causes: List<RuleCause>,
 }
   // The causes add up exactly to the difference.
-  claim @causes.sum(cause => cause.change.price) == @buyer.price - @seller.price
-  claim @causes.sum(cause => cause.change.volume) == @buyer.volume - @seller.volume
+  claim @list_causes.sum(cause => cause.change.price)
+      + @rule_causes.sum(cause => cause.change.price)
+    == @buyer.price - @seller.price
+  claim @list_causes.sum(cause => cause.change.volume)
+      + @rule_causes.sum(cause => cause.change.volume)
+    == @buyer.volume - @seller.volume
 
 // The logs' total doesn't fit in a number.
 pub data TooLarge {}
@@ -137,6 +154,7 @@ pub spec fn share(log: Log, terms: Terms, order: Order, at: Int) -> Kronor {
     - amount_of(log, terms.mixed(order[..at]), terms.prices).price
 }
 
+// Explains what the rules make of one list.
 pub fn explain(logs: [Log], terms: Terms, order: Order) -> Dispute {
   claim never panics
   claim if logs.size <= 20_000_000 { succeeds }
@@ -146,7 +164,7 @@ pub fn explain(logs: [Log], terms: Terms, order: Order) -> Dispute {
   }
 
   claim if succeeds {
-    every cause in result.causes {
+    every cause in result.rule_causes {
       if have_same(terms.seller, terms.buyer, cause.rule) {
         cause.change.price == 0 and cause.change.volume == 0
       }
@@ -154,14 +172,14 @@ pub fn explain(logs: [Log], terms: Terms, order: Order) -> Dispute {
   }
 
   // Each rule is listed once, in the order that was asked for.
-  claim if succeeds { result.causes.map(cause => cause.rule) == order }
+  claim if succeeds { result.rule_causes.map(cause => cause.rule) == order }
   claim if succeeds {
-    every rule: Rule { result.causes.count(cause => cause.rule == rule) == 1 }
+    every rule: Rule { result.rule_causes.count(cause => cause.rule == rule) == 1 }
   }
 
   // A cause is what its own swap changes, once the rules above it have been swapped.
   claim if succeeds {
-    every at, cause in result.causes {
+    every at, cause in result.rule_causes {
       is_change(
         cause.change,
         logs,
@@ -174,20 +192,137 @@ pub fn explain(logs: [Log], terms: Terms, order: Order) -> Dispute {
 
   // --csv prints each log's share, so its columns add up to the sheet's causes.
   claim if succeeds {
-    every at, cause in result.causes {
+    every at, cause in result.rule_causes {
       cause.change.price == logs.sum(log => share(log, terms, order, at))
     }
   }
 
   seller = total(logs, terms.seller, terms.prices)
-  var so_far = seller, causes = List<Cause>()
+  var so_far = seller, causes = List<RuleCause>()
   for at, rule in order {
     invariant is_total(so_far, logs, terms.mixed(order[..at]), terms.prices)
 
     swapped = total(logs, terms.mixed(order[..at + 1]), terms.prices)
-    causes.push(Cause { rule, change: swapped.minus(so_far) })
+    causes.push(RuleCause { rule, change: swapped.minus(so_far) })
     so_far = swapped
   }
 
-  Dispute { seller, buyer: so_far, causes }
+  Dispute { seller, buyer: so_far, rule_causes: causes }
+}
+
+// The log once this many of the lists' swaps have been made, or none if it isn't counted then. A
+// defect may be larger than this log, which leaves it with no class or no payable length.
+fn mixed_log(entries: Entries, swaps: Int) -> Log? {
+  claim if swaps == 0 { result == entries.seller }
+  claim if swaps == ListSwap.all.size { result == entries.buyer }
+
+  buyer = entries.buyer else return if is_made(:only_seller, swaps) { none } else { entries.seller }
+  seller = entries.seller else return if is_made(:only_buyer, swaps) { buyer } else { none }
+  diameters = if is_made(:measured_diameter, swaps) { buyer } else { seller }
+  defects = if is_made(:defects, swaps) { buyer } else { seller }
+  Log {
+    length: if is_made(:measured_length, swaps) { buyer.length } else { seller.length },
+    top: diameters.top,
+    butt: diameters.butt,
+    defect_length: defects.defect_length,
+    defect_diameter: defects.defect_diameter,
+  }
+}
+
+fn is_made(swap: ListSwap, swaps: Int) -> Bool { Int(swap) < swaps }
+
+// What one swap makes of the log as it stands.
+spec fn after_swap(standing: Log?, entries: Entries, swap: ListSwap) -> Log? {
+  if swap is :only_seller and entries.buyer is none { return none }
+  if swap is :only_buyer and entries.seller is none { return entries.buyer }
+  log = try standing
+  buyer = try entries.buyer
+  match swap {
+    :only_seller | :only_buyer => log
+    :measured_length => Log { ..log, length: buyer.length }
+    :measured_diameter => Log { ..log, top: buyer.top, butt: buyer.butt }
+    :defects => Log {
+      ..log,
+      defect_length: buyer.defect_length,
+      defect_diameter: buyer.defect_diameter,
+    }
+  }
+}
+
+pub proof fn each_swap_does_only_its_own_part(entries: Entries) {
+  claim every at, swap in ListSwap.all {
+    mixed_log(entries, at + 1) == after_swap(mixed_log(entries, at), entries, swap)
+  }
+}
+
+// The lists are swapped under the seller's rules. A log that isn't counted is worth nothing.
+fn Terms.sellers_amount(self, entry: Log?) -> Amount {
+  log = entry else return Amount { volume: 0, price: 0 }
+  amount_of(log, @seller, @prices)
+}
+
+// One log's part in this swap's cause.
+pub spec fn list_share(entries: Entries, terms: Terms, swap: ListSwap) -> Amount {
+  // What the lists agree on is never blamed.
+  claim if not differ_in(entries, swap) { result.volume == 0 and result.price == 0 }
+
+  terms.sellers_amount(mixed_log(entries, Int(swap) + 1))
+    .minus(terms.sellers_amount(mixed_log(entries, Int(swap))))
+}
+
+spec fn differ_in(entries: Entries, swap: ListSwap) -> Bool {
+  buyer = entries.buyer else return swap is :only_seller
+  seller = entries.seller else return swap is :only_buyer
+  match swap {
+    :only_seller | :only_buyer => false
+    :measured_length => seller.length != buyer.length
+    :measured_diameter => seller.top != buyer.top or seller.butt != buyer.butt
+    :defects =>
+      seller.defect_length != buyer.defect_length or seller.defect_diameter != buyer.defect_diameter
+  }
+}
+
+fn mixed_total(logs: [Entries], terms: Terms, swaps: Int) -> Amount {
+  total(logs.filter_map(log => mixed_log(log, swaps)), terms.seller, terms.prices)
+}
+
+// Explains the lists' part of the difference too, if there are two.
+pub fn explain_load(logs: [Entries], has_two_lists: Bool, terms: Terms, order: Order) -> Dispute {
+  proved require has_two_lists or loads.all_agree(logs)
+  claim never panics
+  claim if logs.size <= 20_000_000 { succeeds }
+  claim if succeeds {
+    is_total(result.seller, list_of(:seller, logs), terms.seller, terms.prices)
+      and is_total(result.buyer, list_of(:buyer, logs), terms.buyer, terms.prices)
+  }
+
+  // The seller's list has no bearing on the rules' causes.
+  claim if succeeds {
+    result.rule_causes == explain(list_of(:buyer, logs), terms, order).rule_causes
+  }
+
+  claim if succeeds {
+    result.list_causes.size == if has_two_lists { 5 } else { 0 }
+  }
+
+  claim if succeeds {
+    every at, cause in result.list_causes {
+      Int(cause.swap) == at
+        and cause.change.volume == logs.sum(log => list_share(log, terms, cause.swap).volume)
+        and cause.change.price == logs.sum(log => list_share(log, terms, cause.swap).price)
+    }
+  }
+
+  by_rules = explain(list_of(:buyer, logs), terms, order)
+  if not has_two_lists { return by_rules }
+
+  seller = mixed_total(logs, terms, 0)
+  var so_far = seller, list_causes = List<ListCause>()
+  for at, swap in ListSwap.all {
+    swapped = mixed_total(logs, terms, at + 1)
+    list_causes.push(ListCause { swap, change: swapped.minus(so_far) })
+    so_far = swapped
+  }
+
+  Dispute { ..by_rules, seller, list_causes }
 }

@@ -2,7 +2,7 @@ import ./samples { oak }
 import ./scaling { Classes }
 
 fn price_changes(dispute: Dispute) -> List<(Rule, Kronor)> {
-  dispute.causes.map(cause => (cause.rule, cause.change.price))
+  dispute.rule_causes.map(cause => (cause.rule, cause.change.price))
 }
 
 test "each cause is what one more swap changes" {
@@ -25,7 +25,7 @@ test "another order moves money between the causes" {
 test "the only rule that differs gets all the blame" (logs: List<Log>, rule: Rule) {
   terms = Terms { ..samples.terms(), buyer: samples.terms().mixed([rule]) }
   dispute = explain(logs, terms, measuring_order)
-  for cause in dispute.causes {
+  for cause in dispute.rule_causes {
     expect cause.change.price
       == if cause.rule == rule { dispute.buyer.price - dispute.seller.price } else { 0 }
   }
@@ -37,15 +37,42 @@ test "a load's causes are the sums of its logs' causes" (
   buyer: Rules,
 ) {
   terms = Terms { seller, buyer, prices: samples.prices() }
-  for at, cause in explain(logs, terms, measuring_order).causes {
+  for at, cause in explain(logs, terms, measuring_order).rule_causes {
     expect cause.change.price
-      == logs.sum(log => explain([log], terms, measuring_order).causes[at].change.price)
+      == logs.sum(log => explain([log], terms, measuring_order).rule_causes[at].change.price)
   }
 }
 
 test "the same classes aren't blamed when they're written at greater length" (logs: List<Log>) {
   var terms = samples.terms()
   terms.seller.classes = Classes { ..terms.buyer.classes, limits: [180, 200, 220, 240] }
-  expect explain(logs + [oak], terms, measuring_order).causes[1]
-    == Cause { rule: :classes, change: Amount { volume: 0, price: 0 } }
+  expect explain(logs + [oak], terms, measuring_order).rule_causes[1]
+    == RuleCause { rule: :classes, change: Amount { volume: 0, price: 0 } }
+}
+
+fn list_changes(seller: Log?, buyer: Log?) -> List<Kronor> {
+  dispute = explain_load([Entries { seller, buyer }], true, samples.terms(), measuring_order)
+  dispute.list_causes.map(cause => cause.change.price)
+}
+
+test "a log that one list lacks is valued by the seller's rules" {
+  expect list_changes(oak, none) == [-708.80, 0, 0, 0, 0]
+  expect list_changes(none, oak) == [0, 708.80, 0, 0, 0]
+}
+
+test "the only figure that differs gets all of the lists' blame" {
+  expect list_changes(oak, oak) == [0, 0, 0, 0, 0]
+  expect list_changes(oak, Log { ..oak, length: 424 }) == [0, 0, -16.80, 0, 0]
+  expect list_changes(oak, Log { ..oak, top: 100 }) == [0, 0, 0, -708.80, 0]
+  expect list_changes(oak, Log { ..oak, defect_length: 4 }) == [0, 0, 0, 0, -16.80]
+  expect list_changes(oak, Log { ..oak, defect_diameter: 217 }) == [0, 0, 0, 0, -708.80]
+}
+
+test "a log is worth nothing while its defect is larger than it is" {
+  long = Log { ..oak, length: 928, defect_length: 500 }
+  expect list_changes(long, oak) == [0, 0, -708.80, 0, 708.80]
+
+  // Its bark is 12 mm thicker than the oak's, so as much is left of both.
+  thick = Log { ..oak, top: 717, butt: 765, defect_diameter: 388 }
+  expect list_changes(thick, oak) == [0, 0, 0, -708.80, 708.80]
 }

@@ -16,6 +16,13 @@ pub fn Entries.listed_by(self, party: Party) -> Log? {
   }
 }
 
+// One party's logs, in the load's order.
+pub fn list_of(party: Party, logs: [Entries]) -> List<Log> {
+  logs.filter_map(log => log.listed_by(party))
+}
+
+pub spec fn all_agree(logs: [Entries]) -> Bool { logs.all(log => log.seller == log.buyer) }
+
 // Each log's id is at the log's position.
 pub data Load { ids: List<Text>, logs: List<Entries>, separator: csv.Separator }
   where ids.size == logs.size
@@ -39,6 +46,10 @@ pub fn matched(buyer: LogList, seller: LogList) -> Load {
   proved require are_distinct(buyer.ids) and are_distinct(seller.ids)
   claim succeeds == seller.ids.any(id => has_id(buyer, id))
   claim if succeeds { result.is_match_of(buyer, seller) }
+
+  // No log of either list is lost, or counted twice.
+  claim if succeeds { list_of(:buyer, result.logs) == buyer.logs }
+  claim if succeeds { is_permutation(list_of(:seller, result.logs), seller.logs) }
 
   var positions = Map<Text, Size>()
   for at, id in buyer.ids { positions[as_seen(id)] = at }

@@ -88,9 +88,9 @@ spec fn units_in<D: Decimal>(row: [Text], column: Int) -> Int {
 }
 
 fn cause_rows(dispute: Dispute) -> List<List<Text>> {
-  claim result.size == dispute.causes.size + 4
+  claim result.size == dispute.rule_causes.size + 4
   claim shows(result[1], "By the seller's rules", dispute.seller.volume, dispute.seller.price)
-  claim every at, cause in dispute.causes {
+  claim every at, cause in dispute.rule_causes {
     shows(result[at + 2], "  " + cause.rule.title, cause.change.volume, cause.change.price)
   }
 
@@ -113,7 +113,7 @@ fn cause_rows(dispute: Dispute) -> List<List<Text>> {
     ["Swapping in the buyer's rules, one at a time", "m³", "kr"],
     ["By the seller's rules", "{dispute.seller.volume}", "{dispute.seller.price}"],
   ]
-  for cause in dispute.causes { rows.push(change_row("  {cause.rule.title}", cause.change)) }
+  for cause in dispute.rule_causes { rows.push(change_row("  {cause.rule.title}", cause.change)) }
   rows.push(["By the buyer's rules", "{dispute.buyer.volume}", "{dispute.buyer.price}"])
   rows.push(change_row("Difference", dispute.buyer.minus(dispute.seller)))
   rows

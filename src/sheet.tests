@@ -16,10 +16,10 @@ test "the printed causes add up" (logs: List<Log>, seller: Rules, buyer: Rules) 
   expect lines.size == 8
 
   prices = lines[1..].map(line => printed<Kronor>(line, 0))
-  expect prices[1..5] == dispute.causes.map(cause => cause.change.price)
+  expect prices[1..5] == dispute.rule_causes.map(cause => cause.change.price)
   expect prices[1..5].sum() == prices[6] and prices[6] == prices[5] - prices[0]
 
   volumes = lines[1..].map(line => printed<CubicMetres>(line, 1))
-  expect volumes[1..5] == dispute.causes.map(cause => cause.change.volume)
+  expect volumes[1..5] == dispute.rule_causes.map(cause => cause.change.volume)
   expect volumes[1..5].sum() == volumes[6] and volumes[6] == volumes[5] - volumes[0]
 }

@@ -122,7 +122,7 @@ fn log_row(
   var row: List<Text> = [id]
   row += valuation_cells(pricing.value(log, terms.seller, terms.prices), separator)
   row += valuation_cells(pricing.value(log, terms.buyer, terms.prices), separator)
-  row += dispute.causes.map(cause => number_cell(cause.change.price, separator))
+  row += dispute.rule_causes.map(cause => number_cell(cause.change.price, separator))
   row.push(number_cell(dispute.buyer.price - dispute.seller.price, separator))
   row.push(if stake is some(amount) { number_cell(amount, separator) } else { "" })
   row

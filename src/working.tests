@@ -23,7 +23,7 @@ test "the causes add up along each row, and down each column to the sheet's" (
   }
 
   expect ids == load.ids
-  expect sums == causes.explain(logs, terms, order).causes.map(cause => cause.change.price)
+  expect sums == causes.explain(logs, terms, order).rule_causes.map(cause => cause.change.price)
 }
 
 fn printed_ids(ids: List<Text>) -> List<Text> {
