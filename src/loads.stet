@@ -24,19 +24,25 @@ pub fn list_of(party: Party, logs: [Entries]) -> List<Log> {
 pub spec fn all_agree(logs: [Entries]) -> Bool { logs.all(log => log.seller == log.buyer) }
 
 // Each log's id is at the log's position.
-pub data Load { ids: List<Text>, logs: List<Entries>, separator: csv.Separator }
-  where ids.size == logs.size
+pub type Load {
+  pub readonly ids: List<Text>,
+  pub readonly logs: List<Entries>,
+  pub readonly has_two_lists: Bool,
+  pub readonly separator: csv.Separator,
+} where ids.size == logs.size
+  claim @has_two_lists or all_agree(@logs)
 
 // Without a list from the seller, both parties go by the buyer's.
 pub fn of_one_list(take list: LogList) -> Load {
   claim result.is_just(old list)
 
   logs = list.logs.map(log => Entries { seller: log, buyer: log })
-  Load { ids: list.ids, logs, separator: list.separator }
+  Load { ids: list.ids, logs, has_two_lists: false, separator: list.separator }
 }
 
 pub spec fn Load.is_just(self, list: LogList) -> Bool {
-  @separator == list.separator
+  not @has_two_lists
+    and @separator == list.separator
     and @ids == list.ids
     and every at, log in @logs { log.seller == list.logs[at] and log.buyer == list.logs[at] }
 }
@@ -68,7 +74,7 @@ pub fn matched(buyer: LogList, seller: LogList) -> Load {
     fail Problem { message: "this list and the buyer's have no id in common" }
   }
 
-  Load { ids, logs, separator: buyer.separator }
+  Load { ids, logs, has_two_lists: true, separator: buyer.separator }
 }
 
 spec fn has_id(list: LogList, id: Str) -> Bool { list.ids.any(own => is_same_id(own, id)) }
@@ -80,7 +86,8 @@ spec fn is_entry(entry: Log?, list: LogList, id: Str) -> Bool {
 }
 
 pub spec fn Load.is_match_of(self, buyer: LogList, seller: LogList) -> Bool {
-  @separator == buyer.separator
+  @has_two_lists
+    and @separator == buyer.separator
     and @ids == buyer.ids + seller.ids.filter(id => not has_id(buyer, id))
     and every at, log in @logs {
       is_entry(log.buyer, buyer, @ids[at]) and is_entry(log.seller, seller, @ids[at])

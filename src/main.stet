@@ -47,8 +47,8 @@ fn read_file<T: Owned>(file: cli.File, parse: fn([u8]) -> T fails tables.Problem
 }
 
 // Whether these are the logs, the rules and the prices that were read.
-spec fn were_read(list: inputs.LogList, terms: Terms) -> Bool {
-  (last inputs.read_logs returned logs and logs == list)
+spec fn were_read(load: loads.Load, terms: Terms) -> Bool {
+  (last inputs.read_logs returned list and load.is_just(list))
     and (last inputs.read_rules returned rules
       and rules.seller == terms.seller
       and rules.buyer == terms.buyer)
@@ -62,18 +62,16 @@ spec fn Options.error(self) -> MeasuringError {
 fn report(options: Options, order: Order) -> Text {
   // What's printed is worked out from what was read, with the errors and the order that were given.
   claim before sheet.text(load, terms, dispute, error, marks) {
-    last inputs.read_logs returned list
-      and were_read(list, terms)
-      and load.is_just(list)
+    were_read(load, terms)
       and error == options.error()
       and marks == remeasure.marks(load.logs, terms, error)
-      and dispute == causes.explain(list.logs, terms, order)
+      and dispute == causes.explain_load(load.logs, load.has_two_lists, terms, order)
   }
 
-  claim before working.text(list, terms, swaps, marks) {
-    were_read(list, terms)
+  claim before working.text(load, terms, swaps, marks) {
+    were_read(load, terms)
       and swaps == order
-      and marks == remeasure.marks(loads.of_one_list(list).logs, terms, options.error())
+      and marks == remeasure.marks(load.logs, terms, options.error())
   }
 
   claim if succeeds {
@@ -92,8 +90,9 @@ fn report(options: Options, order: Order) -> Text {
 
   load = loads.of_one_list(list)
   marks = remeasure.marks(load.logs, terms, error)
-  if options.csv { return working.text(list, terms, order, marks) }
-  sheet.text(load, terms, causes.explain(list.logs, terms, order), error, marks)
+  if options.csv { return working.text(load, terms, order, marks) }
+  dispute = causes.explain_load(load.logs, load.has_two_lists, terms, order)
+  sheet.text(load, terms, dispute, error, marks)
 }
 
 fn main() -> u8 {

@@ -1,6 +1,8 @@
 // Rules, prices and logs that several modules' tests share.
+import csv
 import ./causes { Terms }
-import ./loads { Entries }
+import ./inputs { LogList }
+import ./loads { Entries, Load, Party }
 import ./pricing { PriceList, PriceRow }
 import ./scaling { Bark, Classes, Lengths, Log, Rules }
 
@@ -32,6 +34,23 @@ pub const oak = Log { length: 428, top: 317, butt: 365 }
 
 // Both parties list these logs, with the same figures.
 pub fn agreed(logs: [Log]) -> List<Entries> { logs.map(log => Entries { seller: log, buyer: log }) }
+
+// The ids have both separators in them, so that they need quoting.
+fn list(party: Party, logs: [Entries], separator: csv.Separator) -> LogList {
+  var ids = List<Text>()
+  for at, log in logs {
+    if log.listed_by(party) is not none { ids.push("log, {at};") }
+  }
+
+  LogList { ids, logs: loads.list_of(party, logs), separator }
+}
+
+// Two lists get the oak as well, since they need a log in common.
+pub fn load(logs: [Entries], has_two_lists: Bool, separator: csv.Separator = ',') -> Load {
+  if not has_two_lists { return loads.of_one_list(list(:buyer, logs, separator)) }
+  with_oak = agreed([oak]) + logs
+  loads.matched(list(:buyer, with_oak, separator), list(:seller, with_oak, '|'))
+}
 
 // The same rules and prices, as files.
 pub const rules_file = """

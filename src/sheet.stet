@@ -88,15 +88,29 @@ spec fn units_in<D: Decimal>(row: [Text], column: Int) -> Int {
 }
 
 fn cause_rows(dispute: Dispute) -> List<List<Text>> {
-  claim result.size == dispute.rule_causes.size + 4
-  claim shows(result[1], "By the seller's rules", dispute.seller.volume, dispute.seller.price)
+  claim result.size == dispute.list_causes.size + dispute.rule_causes.size + 4
+  claim shows(
+    result[1],
+    "By the seller's " + what_is_swapped(dispute),
+    dispute.seller.volume,
+    dispute.seller.price,
+  )
+  claim every at, cause in dispute.list_causes {
+    shows(result[at + 2], "  " + cause.swap.title, cause.change.volume, cause.change.price)
+  }
+
   claim every at, cause in dispute.rule_causes {
-    shows(result[at + 2], "  " + cause.rule.title, cause.change.volume, cause.change.price)
+    shows(
+      result[dispute.list_causes.size + at + 2],
+      "  " + cause.rule.title,
+      cause.change.volume,
+      cause.change.price,
+    )
   }
 
   claim shows(
     result[result.size - 2],
-    "By the buyer's rules",
+    "By the buyer's " + what_is_swapped(dispute),
     dispute.buyer.volume,
     dispute.buyer.price,
   )
@@ -109,14 +123,20 @@ fn cause_rows(dispute: Dispute) -> List<List<Text>> {
 
   claim adds_up<CubicMetres>(result, 1) and adds_up<Kronor>(result, 2)
 
+  swapped = what_is_swapped(dispute)
   var rows: List<List<Text>> = [
-    ["Swapping in the buyer's rules, one at a time", "m³", "kr"],
-    ["By the seller's rules", "{dispute.seller.volume}", "{dispute.seller.price}"],
+    ["Swapping in the buyer's {swapped}, one at a time", "m³", "kr"],
+    ["By the seller's {swapped}", "{dispute.seller.volume}", "{dispute.seller.price}"],
   ]
+  for cause in dispute.list_causes { rows.push(change_row("  {cause.swap.title}", cause.change)) }
   for cause in dispute.rule_causes { rows.push(change_row("  {cause.rule.title}", cause.change)) }
-  rows.push(["By the buyer's rules", "{dispute.buyer.volume}", "{dispute.buyer.price}"])
+  rows.push(["By the buyer's {swapped}", "{dispute.buyer.volume}", "{dispute.buyer.price}"])
   rows.push(change_row("Difference", dispute.buyer.minus(dispute.seller)))
   rows
+}
+
+fn what_is_swapped(dispute: Dispute) -> Str {
+  if dispute.list_causes.is_empty() { "rules" } else { "list and rules" }
 }
 
 fn change_row(title: Str, change: Amount) -> List<Text> {

@@ -1,5 +1,4 @@
 import ./samples
-import ./scaling { Log }
 
 // The number at the end of the line, or `from_end` words before it.
 fn printed<D: Decimal>(line: Str, from_end: Int) -> D {
@@ -8,18 +7,22 @@ fn printed<D: Decimal>(line: Str, from_end: Int) -> D {
 }
 
 // The proofs stop at the cells, so this reads the table as it's laid out.
-test "the printed causes add up" (logs: List<Log>, seller: Rules, buyer: Rules) {
+test "the printed causes add up" (logs: List<loads.Entries>, seller: Rules, buyer: Rules) {
   terms = Terms { seller, buyer, prices: samples.prices() }
-  dispute = causes.explain(logs, terms, causes.measuring_order)
+  load = samples.load(logs, has_two_lists: each(false, true))
+  dispute = causes.explain_load(load.logs, load.has_two_lists, terms, causes.measuring_order)
+  changes =
+    dispute.list_causes.map(cause => cause.change) + dispute.rule_causes.map(cause => cause.change)
   laid_out = causes_table(dispute)
   lines = laid_out.lines()
-  expect lines.size == 8
+  end = if load.has_two_lists { 10 } else { 5 }
+  expect lines.size == end + 3
 
   prices = lines[1..].map(line => printed<Kronor>(line, 0))
-  expect prices[1..5] == dispute.rule_causes.map(cause => cause.change.price)
-  expect prices[1..5].sum() == prices[6] and prices[6] == prices[5] - prices[0]
+  expect prices[1..end] == changes.map(change => change.price)
+  expect prices[1..end].sum() == prices[end + 1] and prices[end + 1] == prices[end] - prices[0]
 
   volumes = lines[1..].map(line => printed<CubicMetres>(line, 1))
-  expect volumes[1..5] == dispute.rule_causes.map(cause => cause.change.volume)
-  expect volumes[1..5].sum() == volumes[6] and volumes[6] == volumes[5] - volumes[0]
+  expect volumes[1..end] == changes.map(change => change.volume)
+  expect volumes[1..end].sum() == volumes[end + 1] and volumes[end + 1] == volumes[end] - volumes[0]
 }

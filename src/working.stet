@@ -1,25 +1,25 @@
 // The working behind the sheet, as a spreadsheet with a row for each log.
 import csv
 import unicode
-import ./causes { Order, Terms }
-import ./inputs { LogList }
-import ./pricing { Kronor, Valuation }
+import ./causes { ListSwap, Order, Terms }
+import ./loads { Entries, Load }
+import ./pricing { Kronor, PriceList }
 import ./remeasure { Mark }
-import ./scaling { Log }
+import ./scaling { Log, Rules }
 import ./tables
 
-// It has the separator of the logs' file, and decimal commas if that's a semicolon, so that it
+// It has the separator of the buyer's file, and decimal commas if that's a semicolon, so that it
 // opens in the spreadsheet that the logs came from.
-pub fn text(load: LogList, terms: Terms, order: Order, marks: [Mark]) -> Text {
-  // The header is written first, and then one row for each log, in the file's order.
+pub fn text(load: Load, terms: Terms, order: Order, marks: [Mark]) -> Text {
+  // The header is written first, and then one row for each log, in the load's order.
   claim if succeeds { csv.Writer.write_row.calls.size == load.logs.size + 1 }
   claim before csv.Writer.write_row(_, row) {
     at = csv.Writer.write_row.calls.size - 1
     if at < 0 {
-      is_header(row, order)
+      is_header(row, load.has_two_lists, order)
     } else {
       at < load.logs.size
-        and shows(row, load.ids[at], load.logs[at], terms, order)
+        and shows(row, load, at, terms, order)
         and adds_up(row)
         and shows_stake(row, at, marks)
     }
@@ -27,9 +27,9 @@ pub fn text(load: LogList, terms: Terms, order: Order, marks: [Mark]) -> Text {
 
   stakes = Map.of(marks, mark => (mark.at, mark.stake()))
   var out = csv.Writer.for_people(load.separator, [id_format(load.ids)], line_ending: :lf)
-  out.write_row(header(order))
-  for at, log in load.logs {
-    out.write_row(log_row(load.ids[at], log, terms, order, stakes.get(at), load.separator))
+  out.write_row(header(load.has_two_lists, order))
+  for at in 0..load.logs.size {
+    out.write_row(log_row(load, at, terms, order, stakes.get(at)))
   }
 
   // Without a byte-order mark, Excel garbles å, ä and ö.
@@ -52,76 +52,96 @@ fn names_a_month(id: Str) -> Bool {
   word.size >= 3 and months.any(month => month.starts_with(word))
 }
 
-// Where a reader finds the amounts in kronor.
+// Where a reader finds the amounts in kronor. The difference and the stake come last.
 const seller_column = 5
 const buyer_column = 10
 const first_cause_column = 11
-const difference_column = 15
-const stake_column = 16
-const column_count = 17
 
-spec fn is_header(row: [Text], order: Order) -> Bool {
-  row.size == column_count
+spec fn first_rule_column(has_two_lists: Bool) -> Int {
+  if has_two_lists { 16 } else { 11 }
+}
+
+spec fn column_count(has_two_lists: Bool) -> Int {
+  if has_two_lists { 22 } else { 17 }
+}
+
+spec fn is_header(row: [Text], has_two_lists: Bool, order: Order) -> Bool {
+  row.size == column_count(has_two_lists)
     and row[seller_column] == "seller_kr"
     and row[buyer_column] == "buyer_kr"
-    and row[difference_column] == "difference_kr"
-    and row[stake_column] == "remeasure_stake_kr"
-    and every at, rule in order { row[first_cause_column + at].bytes == rule.name + "_kr" }
+    and row[row.size - 2] == "difference_kr"
+    and row[row.size - 1] == "remeasure_stake_kr"
+    and (not has_two_lists
+      or every at, swap in ListSwap.all { row[first_cause_column + at].bytes == swap.name + "_kr" })
+    and every at, rule in order {
+      row[first_rule_column(has_two_lists) + at].bytes == rule.name + "_kr"
+    }
 }
 
 spec fn kronor_in(cell: Str) -> Kronor? { tables.decimal_in<Kronor>(cell) }
 
-// Whether the row has the log's id, its two prices and its share of each cause.
-spec fn shows(row: [Text], id: Str, log: Log, terms: Terms, order: Order) -> Bool {
-  row.size == column_count
-    and row[0] == id
-    and kronor_in(row[seller_column]) == pricing.value(log, terms.seller, terms.prices).price
-    and kronor_in(row[buyer_column]) == pricing.value(log, terms.buyer, terms.prices).price
+// Whether the row has the id of the log at this position, its prices and its share of each cause.
+spec fn shows(row: [Text], load: Load, position: Int, terms: Terms, order: Order) -> Bool {
+  log = load.logs.get(position) else return false
+  row.size == column_count(load.has_two_lists)
+    and row[0] == load.ids[position]
+    and shows_price(row[1..seller_column + 1], log.seller, terms.seller, terms.prices)
+    and shows_price(row[seller_column + 1..buyer_column + 1], log.buyer, terms.buyer, terms.prices)
+    and (not load.has_two_lists or every at, swap in ListSwap.all {
+      kronor_in(row[first_cause_column + at]) == causes.list_share(log, terms, swap).price
+    })
     and every at in 0..4 {
-      kronor_in(row[first_cause_column + at]) == causes.share(log, terms, order, at)
+      kronor_in(row[first_rule_column(load.has_two_lists) + at])
+        == if log.buyer is some(buyers) { causes.share(buyers, terms, order, at) } else { 0 }
+    }
+}
+
+// Whether a party's five cells end with its price, or are empty if it doesn't list the log.
+spec fn shows_price(cells: [Text], entry: Log?, rules: Rules, prices: PriceList) -> Bool {
+  cells.size == 5
+    and if entry is some(log) {
+      kronor_in(cells[4]) == pricing.value(log, rules, prices).price
+    } else {
+      cells.all(cell => cell == "")
     }
 }
 
 // Whether the row's causes add up to its difference, which is also the buyer's price less the
 // seller's.
 spec fn adds_up(row: [Text]) -> Bool {
-  row.size == column_count
-    and kronor_in(row[difference_column]) is some(total)
-    and row[first_cause_column..difference_column].sum(cell => kronor_in(cell) else 0) == total
+  row.size >= first_cause_column + 2
+    and kronor_in(row[row.size - 2]) is some(total)
+    and row[first_cause_column..row.size - 2].sum(cell => kronor_in(cell) else 0) == total
     and (kronor_in(row[buyer_column]) else 0) - (kronor_in(row[seller_column]) else 0) == total
 }
 
 // Whether the row has the stake of the log at this position, or an empty cell if it isn't marked.
 spec fn shows_stake(row: [Text], at: Int, marks: [Mark]) -> Bool {
-  row.size == column_count
+  row.size > 0
     and if marks.any(mark => mark.at == at) {
-      marks.any(mark => mark.at == at and kronor_in(row[stake_column]) == mark.stake())
+      marks.any(mark => mark.at == at and kronor_in(row[row.size - 1]) == mark.stake())
     } else {
-      row[stake_column] == ""
+      row[row.size - 1] == ""
     }
 }
 
-fn log_row(
-  id: Str,
-  log: Log,
-  terms: Terms,
-  order: Order,
-  stake: Kronor?,
-  separator: csv.Separator,
-) -> List<Text> {
-  claim if succeeds { shows(result, id, log, terms, order) and adds_up(result) }
+fn log_row(load: Load, at: Size, terms: Terms, order: Order, stake: Kronor?) -> List<Text> {
+  require at < load.logs.size
+  claim if succeeds { shows(result, load, at, terms, order) and adds_up(result) }
   claim if succeeds {
     if stake is some(amount) {
-      kronor_in(result[stake_column]) == amount
+      kronor_in(result[result.size - 1]) == amount
     } else {
-      result[stake_column] == ""
+      result[result.size - 1] == ""
     }
   }
 
-  dispute = causes.explain([log], terms, order)
-  var row: List<Text> = [id]
-  row += valuation_cells(pricing.value(log, terms.seller, terms.prices), separator)
-  row += valuation_cells(pricing.value(log, terms.buyer, terms.prices), separator)
+  (log, separator) = (load.logs[at], load.separator)
+  dispute = causes.explain_load([log], load.has_two_lists, terms, order)
+  var row: List<Text> = [load.ids[at]]
+  row += valuation_cells(log.seller, terms.seller, terms.prices, separator)
+  row += valuation_cells(log.buyer, terms.buyer, terms.prices, separator)
+  row += dispute.list_causes.map(cause => number_cell(cause.change.price, separator))
   row += dispute.rule_causes.map(cause => number_cell(cause.change.price, separator))
   row.push(number_cell(dispute.buyer.price - dispute.seller.price, separator))
   row.push(if stake is some(amount) { number_cell(amount, separator) } else { "" })
@@ -136,12 +156,13 @@ fn number_cell<D: Decimal>(number: D, separator: csv.Separator) -> Text {
 
 const valuation_columns: [Str] = ["class_mm", "length_cm", "m3", "kr_per_m3", "kr"]
 
-fn header(order: Order) -> List<Text> {
-  claim is_header(result, order)
+fn header(has_two_lists: Bool, order: Order) -> List<Text> {
+  claim is_header(result, has_two_lists, order)
 
   var names: List<Text> = ["id"]
   names += valuation_columns.map(column => "seller_{column}")
   names += valuation_columns.map(column => "buyer_{column}")
+  if has_two_lists { names += ListSwap.all.map(swap => "{swap}_kr") }
   names += order.map(rule => "{rule}_kr")
   names.push("difference_kr")
   names.push("remeasure_stake_kr")
@@ -149,9 +170,17 @@ fn header(order: Order) -> List<Text> {
 }
 
 // A class is given by its bottom, since a spreadsheet could take 10-19 for a date.
-fn valuation_cells(valuation: Valuation, separator: csv.Separator) -> List<Text> {
-  claim result.size == 5 and kronor_in(result[4]) == valuation.price
+fn valuation_cells(
+  entry: Log?,
+  rules: Rules,
+  prices: PriceList,
+  separator: csv.Separator,
+) -> List<Text> {
+  require prices.covers(rules)
+  claim shows_price(result, entry, rules, prices)
 
+  log = entry else return ["", "", "", "", ""]
+  valuation = pricing.value(log, rules, prices)
   (class, rate) = if valuation.class is some(known) {
     ("{known.bottom}", number_cell(Kronor(valuation.rate), separator))
   } else {

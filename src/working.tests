@@ -1,33 +1,38 @@
+import ./inputs { LogList }
 import ./samples
-import ./scaling { Rules }
 
 // The proofs stop at the cells, so this reads the file as it's written.
 test "the causes add up along each row, and down each column to the sheet's" (
-  logs: List<Log>,
+  logs: List<Entries>,
   seller: Rules,
   buyer: Rules,
 ) {
   separator: csv.Separator = each(',', ';')
   terms = Terms { seller, buyer, prices: samples.prices() }
   order: Order = [:length, :bark, :shape, :classes]
-  load = LogList { ids: List.filled_by(logs.size, at => "log, {at};"), logs, separator }
+  load = samples.load(logs, each(false, true), separator)
+  dispute = causes.explain_load(load.logs, load.has_two_lists, terms, order)
+  columns = dispute.list_causes.map(cause => (Text("{cause.swap}_kr"), cause.change.price))
+    + dispute.rule_causes.map(cause => (Text("{cause.rule}_kr"), cause.change.price))
 
   var reader = csv.named_reader(text(load, terms, order, []), separator)
-  var ids = List<Text>(), sums = List.filled(order.size, Kronor(0))
+  var ids = List<Text>(), sums = List.filled(columns.size, Kronor(0))
   while reader.next() {
+    log = load.logs[ids.size]
     ids.push(reader.row[0])
-    shares = order.map(rule => printed(reader, "{rule}_kr"))
+    shares = columns.map(((name, _)) => printed(reader, name))
     expect shares.sum() == printed(reader, "difference_kr")
-    expect shares.sum() == printed(reader, "buyer_kr") - printed(reader, "seller_kr")
+    expect shares.sum() == price(reader, log, :buyer) - price(reader, log, :seller)
     for at, share in shares { sums[at] += share }
   }
 
   expect ids == load.ids
-  expect sums == causes.explain(logs, terms, order).rule_causes.map(cause => cause.change.price)
+  expect sums == columns.map(((_, total)) => total)
 }
 
 fn printed_ids(ids: List<Text>) -> List<Text> {
-  load = LogList { ids, logs: List.filled(ids.size, samples.oak), separator: ';' }
+  load =
+    loads.of_one_list(LogList { ids, logs: List.filled(ids.size, samples.oak), separator: ';' })
   rows = csv.rows(text(load, samples.terms(), causes.measuring_order, []), ';')
   rows[1..].map(row => row[0])
 }
@@ -44,4 +49,10 @@ test "an id with a month and a number is marked, and no other word is" (number: 
 fn printed(reader: csv.Reader, column: Str) -> Kronor {
   cell = reader.get(column) else panic("the header has this column")
   Kronor.read(cell.replace(",", ".")) else panic("the cell is an amount")
+}
+
+fn price(reader: csv.Reader, log: Entries, party: loads.Party) -> Kronor {
+  if log.listed_by(party) is not none { return printed(reader, "{party}_kr") }
+  expect reader.get("{party}_kr") == ""
+  0
 }
