@@ -1,4 +1,4 @@
-// Reads the three files: the logs, both parties' rules and the price list.
+// Reads the three kinds of file: a list of logs, both parties' rules and the price list.
 import csv
 import unicode
 import ./pricing { Kronor, PriceList, PriceRow }

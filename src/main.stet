@@ -1,10 +1,10 @@
-// logdispute: reads the three files, and prints the dispute sheet.
+// logdispute: reads the files, and prints the dispute sheet.
 import cli
 import io
 import system
 import ./causes { Order, Terms }
 import ./inputs
-import ./loads
+import ./loads { Load }
 import ./remeasure { MeasuringError }
 import ./scaling { Centimetres, Millimetres }
 import ./sheet
@@ -15,6 +15,7 @@ import ./working
 // of the difference and which logs are worth remeasuring. The files are CSV.
 data Options {
   logs: cli.File,  // columns: id, length_cm, top_mm, butt_mm, defect_cm, defect_mm
+  seller_logs: cli.File?,  // the seller's own list, in the same form; LOGS is then the buyer's
   rules: cli.File,  // columns: rule, seller, buyer
   prices: cli.File,  // columns: from_mm, kr_per_m3
   length_error: Centimetres,  // how far off a length may be, either way
@@ -46,9 +47,29 @@ fn read_file<T: Owned>(file: cli.File, parse: fn([u8]) -> T fails tables.Problem
   }
 }
 
+fn read_load(take buyers: inputs.LogList, sellers_file: cli.File?) -> Load {
+  proved require inputs.are_distinct(buyers.ids)
+
+  file = sellers_file else return loads.of_one_list(buyers)
+  read_file(file, bytes => loads.matched(buyers, inputs.read_logs(bytes)))
+}
+
+// Whether the load is made of the lists that were read. The buyer's is read first.
+spec fn is_from_lists(load: Load, options: Options) -> Bool {
+  readings = inputs.read_logs.calls
+  if options.seller_logs is none {
+    readings.size == 1 and readings[0].result is some(list) and load.is_just(list)
+  } else {
+    readings.size == 2
+      and readings[0].result is some(buyers)
+      and readings[1].result is some(sellers)
+      and load.is_match_of(buyers, sellers)
+  }
+}
+
 // Whether these are the logs, the rules and the prices that were read.
-spec fn were_read(load: loads.Load, terms: Terms) -> Bool {
-  (last inputs.read_logs returned list and load.is_just(list))
+spec fn were_read(load: Load, terms: Terms, options: Options) -> Bool {
+  is_from_lists(load, options)
     and (last inputs.read_rules returned rules
       and rules.seller == terms.seller
       and rules.buyer == terms.buyer)
@@ -62,14 +83,14 @@ spec fn Options.error(self) -> MeasuringError {
 fn report(options: Options, order: Order) -> Text {
   // What's printed is worked out from what was read, with the errors and the order that were given.
   claim before sheet.text(load, terms, dispute, error, marks) {
-    were_read(load, terms)
+    were_read(load, terms, options)
       and error == options.error()
       and marks == remeasure.marks(load.logs, terms, error)
       and dispute == causes.explain_load(load.logs, load.has_two_lists, terms, order)
   }
 
   claim before working.text(load, terms, swaps, marks) {
-    were_read(load, terms)
+    were_read(load, terms, options)
       and swaps == order
       and marks == remeasure.marks(load.logs, terms, options.error())
   }
@@ -85,10 +106,10 @@ fn report(options: Options, order: Order) -> Text {
   list = read_file(options.logs, bytes => inputs.read_logs(bytes))
   rules = read_file(options.rules, bytes => inputs.read_rules(bytes))
   prices = read_file(options.prices, bytes => inputs.read_prices(bytes, rules))
+  load = read_load(list, options.seller_logs)
   terms = Terms { seller: rules.seller, buyer: rules.buyer, prices }
   error = MeasuringError { length: options.length_error, diameter: options.diameter_error }
 
-  load = loads.of_one_list(list)
   marks = remeasure.marks(load.logs, terms, error)
   if options.csv { return working.text(load, terms, order, marks) }
   dispute = causes.explain_load(load.logs, load.has_two_lists, terms, order)

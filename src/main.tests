@@ -163,3 +163,82 @@ test "--order can't leave a rule out or repeat one" with scenarios {
     expect refused.exit_code == 2 and refused.stderr.contains("--order must name")
   })
 }
+
+const buyers_rows = """
+  L1,428,317,365,,
+  L2,352,266,301,,
+  L3,471,371,440,30,
+  L4,310,243,270,,10
+  L6,282,192,221,,
+  """
+
+const sellers_rows = """
+  L5,402,412,468,,
+  L4,310,243,270,,10
+  L3,471,371,440,,
+  L2,353,269,303,,
+  L1,436,325,366,,
+  """
+
+const two_lists = "logs.csv --seller-logs mill.csv --rules rules.csv --prices prices.csv --length-error 1 --diameter-error 2"
+
+fn with_lists(buyers: Str, sellers: Str, scene: fn()) {
+  with_one_log(() => {
+    write_file("logs.csv", logs_header + buyers)
+    write_file("mill.csv", logs_header + sellers)
+    write_file("prices.csv", example_prices)
+    scene()
+  })
+}
+
+test "--csv has a row for each log of either list, with the buyer's separator" with scenarios {
+  with_lists(buyers_rows, sellers_rows, () => {
+    write_file("mill.csv", (logs_header + sellers_rows).replace(",", ";"))
+    lines: List<Text> = [
+      "\u{feff}id,seller_class_mm,seller_length_cm,seller_m3,seller_kr_per_m3,seller_kr,"
+        + "buyer_class_mm,buyer_length_cm,buyer_m3,buyer_kr_per_m3,buyer_kr,"
+        + "only_seller_kr,only_buyer_kr,measured_length_kr,measured_diameter_kr,defects_kr,"
+        + "shape_kr,length_kr,classes_kr,bark_kr,difference_kr,remeasure_stake_kr\n",
+      "L1,310,430,0.3749,2200.00,824.78,280,400,0.2463,1400.00,344.82,"
+        + "0.00,0.00,-19.14,-25.96,0.00,-104.50,-32.34,-20.90,-277.12,-479.96,277.12\n",
+      "L2,250,340,0.1985,1400.00,277.90,240,340,0.1538,1400.00,215.32,"
+        + "0.00,0.00,0.00,-1.96,0.00,-32.90,0.00,-27.72,0.00,-62.58,\n",
+      "L3,350,460,0.5478,2200.00,1205.16,340,430,0.3904,2200.00,858.88,"
+        + "0.00,0.00,0.00,0.00,-78.54,-190.30,0.00,-77.44,0.00,-346.28,\n",
+      "L4,220,300,0.1318,900.00,118.62,200,280,0.0880,900.00,79.20,"
+        + "0.00,0.00,0.00,0.00,0.00,-11.25,-7.20,-4.41,-16.56,-39.42,4.86\n",
+      "L6,,,,,,,250,0.0000,,0.00,"
+        + "0.00,74.70,0.00,0.00,0.00,-9.36,-4.86,-3.24,-57.24,0.00,57.24\n",
+      "L5,390,390,0.5475,2200.00,1204.50,,,,,,"
+        + "-1204.50,0.00,0.00,0.00,0.00,0.00,0.00,0.00,0.00,-1204.50,\n",
+    ]
+    expect csv_without_quotes("{two_lists} --order shape,length,classes,bark") == lines.join("")
+  })
+}
+
+test "lists with no id in common are refused" with scenarios {
+  with_lists("L1,428,317,365,,\nL2,352,266,301,,", "1,428,317,365,,\n2,352,266,301,,", () => {
+    expect run_command(two_lists + each("", " --csv"))
+      == refusal("mill.csv: this list and the buyer's have no id in common")
+  })
+}
+
+test "the seller's list is checked like the buyer's, after the other files" with scenarios {
+  with_lists("L1,428,317,365,,\nL2,352,266,301,,", "L1,428,317,365,,\nL1,352,266,301,,", () => {
+    expect run_command(two_lists) == refusal("mill.csv, line 3: log L1 is already on line 2")
+    expect run_command(two_lists.replace("mill.csv", "x")) == refusal("x: no such file or folder")
+
+    write_file("mill.csv", logs_header)
+    expect run_command(two_lists) == refusal("mill.csv: there are no logs")
+
+    write_file("prices.csv", "from_mm,kr_per_m3\n200,900\n")
+    expect run_command(two_lists)
+      == refusal("prices.csv: there's no price for the class that starts at 180 mm")
+  })
+}
+
+test "--order can't name a swap of the lists" with scenarios {
+  with_lists(buyers_rows, sellers_rows, () => {
+    expect run_command("{two_lists} --order defects,bark,classes,length,shape").exit_code == 2
+  })
+}
