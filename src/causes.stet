@@ -282,6 +282,13 @@ spec fn differ_in(entries: Entries, swap: ListSwap) -> Bool {
   }
 }
 
+// One log's part in the five causes together.
+pub fn share_of_lists(entries: Entries, terms: Terms) -> Kronor {
+  claim result == ListSwap.all.sum(swap => list_share(entries, terms, swap).price)
+
+  terms.sellers_amount(entries.buyer).price - terms.sellers_amount(entries.seller).price
+}
+
 fn mixed_total(logs: [Entries], terms: Terms, swaps: Int) -> Amount {
   total(logs.filter_map(log => mixed_log(log, swaps)), terms.seller, terms.prices)
 }

@@ -1,10 +1,11 @@
 // The dispute sheet, as text to print and put in front of both parties.
 import unicode
 import ./causes { Amount, Dispute, Rule, Terms }
+import ./disagreements { Disagreement, Figure }
 import ./loads { Load }
 import ./pricing { CubicMetres, Kronor }
 import ./remeasure { Doubt, Mark, MeasuringError }
-import ./scaling { Class, Rules }
+import ./scaling { Class, Log, Rules }
 
 pub fn text(
   load: Load,
@@ -15,14 +16,21 @@ pub fn text(
 ) -> Text {
   claim result.contains(causes_table(dispute))
   claim result.contains(remeasuring(load, error, marks))
+  claim if load.has_two_lists {
+    result.contains(comparison(load, disagreements.find(load.logs, terms, error)))
+  }
 
-  sections: List<Text> = [
+  var sections: List<Text> = [
     "Log volume dispute sheet for {load.logs.size.with_noun("log", "logs")}\n",
     rules_table(terms),
     causes_table(dispute),
     verdict(dispute.buyer.price - dispute.seller.price),
-    remeasuring(load, error, marks),
   ]
+  if load.has_two_lists {
+    sections.push(comparison(load, disagreements.find(load.logs, terms, error)))
+  }
+
+  sections.push(remeasuring(load, error, marks))
   sections.join("\n")
 }
 
@@ -153,6 +161,72 @@ fn verdict(difference: Kronor) -> Text {
   if difference == 0 { return "The two prices are the same.\n" }
   direction = if difference < 0 { "below" } else { "above" }
   "The buyer's price is {difference.abs()} kr {direction} the seller's.\n"
+}
+
+const figure_alignments: [unicode.Align] = [:left, :left, :right, :right, :right]
+
+fn comparison(load: Load, found: [Disagreement]) -> Text {
+  claim if found.size > 0 {
+    result.ends_with(unicode.format_table(comparison_rows(load, found), figure_alignments))
+  }
+
+  if found.is_empty() { return "The lists agree within the measuring error.\n" }
+
+  count = "{found.size} of {load.logs.size}"
+  "Where the lists disagree beyond the measuring error: {count}, largest amount first\n"
+    + unicode.format_table(comparison_rows(load, found), figure_alignments)
+}
+
+fn comparison_rows(load: Load, found: [Disagreement]) -> List<List<Text>> {
+  // Below the headings are each of these logs' rows, in order, and no others.
+  claim result.size > 0 and result[1..] == found.flat_map(log => disagreement_rows(load, log))
+
+  var rows: List<List<Text>> = [["Log", "Figure", "Seller", "Buyer", "kr"]]
+  for log in found { rows += disagreement_rows(load, log) }
+  rows
+}
+
+// A row for each figure, with the log's id and amount on the first.
+fn disagreement_rows(load: Load, log: Disagreement) -> List<List<Text>> {
+  require log.at < load.logs.size
+  claim result.size == log.figures.size
+  claim every at, row in result {
+    row.size == 5
+      and row[1] == log.figures[at].name
+      and row[2] == entry_cell(load.logs[log.at].seller, log.figures[at])
+      and row[3] == entry_cell(load.logs[log.at].buyer, log.figures[at])
+      and if at == 0 {
+        row[0] == load.ids[log.at] and figure<Kronor>(row[4]) == log.amount
+      } else {
+        row[0] == "" and row[4] == ""
+      }
+  }
+
+  entries = load.logs[log.at]
+  var rows = List<List<Text>>()
+  for at, disputed in log.figures {
+    rows.push([
+      if at == 0 { load.ids[log.at] } else { "" },
+      disputed.name,
+      entry_cell(entries.seller, disputed),
+      entry_cell(entries.buyer, disputed),
+      if at == 0 { signed(log.amount) } else { "" },
+    ])
+  }
+
+  rows
+}
+
+fn entry_cell(entry: Log?, disputed: Figure) -> Text {
+  log = entry else return "no"
+  match disputed {
+    :listed => "yes"
+    :length_cm => "{log.length}"
+    :top_mm => "{log.top}"
+    :butt_mm => "{log.butt}"
+    :defect_cm => "{log.defect_length}"
+    :defect_mm => "{log.defect_diameter}"
+  }
 }
 
 const doubt_alignments: [unicode.Align] = [:left, :left, :left, :left, :left, :right]

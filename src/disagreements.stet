@@ -1,0 +1,85 @@
+// Finds the logs whose two entries the measuring error can't explain.
+import ./causes { ListSwap, Terms }
+import ./loads { Entries }
+import ./pricing { Kronor }
+import ./remeasure { MeasuringError }
+import ./scaling { Log }
+
+// What two entries can disagree about, in the order in which it's shown.
+pub type Figure = listed | length_cm | top_mm | butt_mm | defect_cm | defect_mm
+
+// A log, by its position in the load. Its amount is its share of the lists' five causes.
+pub data Disagreement { at: Size, figures: List<Figure>, amount: Kronor }
+
+// Both parties may be off, in opposite directions.
+fn are_too_far_apart(one: Int, other: Int, error: Int) -> Bool { (one - other).abs() > 2 * error }
+
+fn is_disputed(figure: Figure, entries: Entries, error: MeasuringError) -> Bool {
+  (some(seller), some(buyer)) = (entries.seller, entries.buyer) else return figure is :listed
+  match figure {
+    :listed => false
+    :length_cm => are_too_far_apart(seller.length, buyer.length, error.length)
+    :top_mm => are_too_far_apart(seller.top, buyer.top, error.diameter)
+    :butt_mm => are_too_far_apart(seller.butt, buyer.butt, error.diameter)
+    :defect_cm => seller.defect_length != buyer.defect_length
+    :defect_mm => seller.defect_diameter != buyer.defect_diameter
+  }
+}
+
+// Whether both parties could have measured the same log. Nobody is then accused of a wrong entry.
+spec fn is_explained(entries: Entries, error: MeasuringError) -> Bool {
+  any actual: Log {
+    is_reading_of(entries.seller, actual, error) and is_reading_of(entries.buyer, actual, error)
+  }
+}
+
+spec fn is_reading_of(entry: Log?, actual: Log, error: MeasuringError) -> Bool {
+  entry is some(log)
+    and -error.length <= log.length - actual.length <= error.length
+    and -error.diameter <= log.top - actual.top <= error.diameter
+    and -error.diameter <= log.butt - actual.butt <= error.diameter
+    and log.defect_length == actual.defect_length
+    and log.defect_diameter == actual.defect_diameter
+}
+
+fn disputed_figures(entries: Entries, error: MeasuringError) -> List<Figure> {
+  claim result.is_empty() == is_explained(entries, error)
+
+  Figure.all.filter(figure => is_disputed(figure, entries, error))
+}
+
+// The largest amount comes first, whatever its sign, and ties keep the load's order.
+spec fn Disagreement.comes_before(self, other: Disagreement) -> Bool {
+  @amount.abs() > other.amount.abs() or (@amount.abs() == other.amount.abs() and @at < other.at)
+}
+
+pub fn find(logs: [Entries], terms: Terms, error: MeasuringError) -> List<Disagreement> {
+  claim never panics
+  claim every found in result {
+    found.at < logs.size and not is_explained(logs[found.at], error)
+  }
+
+  claim every at, log in logs {
+    is_explained(log, error) or result.any(found => found.at == at)
+  }
+
+  claim result.all_distinct(found => found.at)
+  claim every found in result {
+    found.figures == disputed_figures(logs[found.at], error)
+      and found.amount
+        == ListSwap.all.sum(swap => causes.list_share(logs[found.at], terms, swap).price)
+  }
+
+  claim every i in 1..result.size { result[i - 1].comes_before(result[i]) }
+
+  var found = List<Disagreement>()
+  for at, log in logs {
+    figures = disputed_figures(log, error)
+    if figures.size > 0 {
+      found.push(Disagreement { at, figures, amount: causes.share_of_lists(log, terms) })
+    }
+  }
+
+  found.sort_by_int(log => -log.amount.abs().units)
+  found
+}
