@@ -33,6 +33,17 @@ grep -q ': 100000 of 100000,' out
 run --length-error 2 --diameter-error 3 --csv
 test "$(wc -l < out)" -eq 100001
 
+# The seller lists half of these, each with a defect, and as many others, from last to first.
+awk 'BEGIN {
+  print "id,length_cm,top_mm,butt_mm,defect_cm,defect_mm"
+  for (i = 149999; i >= 50000; i--) print "L" i ",5000,5000,5000," (i < 100000) ","
+}' > mill.csv
+run --seller-logs mill.csv --length-error 2 --diameter-error 3
+grep -q "^By the seller's list and rules  *110446615.0000  *110446615000000.00$" out
+grep -q ': 150000 of 150000, largest amount first' out
+run --seller-logs mill.csv --length-error 2 --diameter-error 3 --csv
+test "$(wc -l < out)" -eq 150001
+
 write_logs 1000
 run --length-error 5000 --diameter-error 5000
 grep -q ': 1000 of 1000,' out

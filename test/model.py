@@ -19,6 +19,7 @@ RULES = {
     "length": ["length_shortest_cm", "length_step_cm", "length_trim_cm"],
     "shape": ["shape"],
 }
+LIST_SWAPS = ["only_seller", "only_buyer", "measured_length", "measured_diameter", "defects"]
 
 
 def rounded(number, places):
@@ -45,6 +46,8 @@ def payable(log, rules):
 
 def value(log, rules, prices):
     """Returns the log's volume and price."""
+    if not log or log["defect_cm"] > log["length_cm"] or log["defect_mm"] > log["top_mm"]:
+        return 0, 0
     found = class_of(log, rules)
     if not found:
         return 0, 0
@@ -57,10 +60,12 @@ def value(log, rules, prices):
     return volume, rounded(volume * rate, 2)
 
 
-def stake(log, parties, prices, length_error, diameter_error):
+def stake(parties, prices, length_error, diameter_error):
     """Returns None if the log isn't to be remeasured."""
     changes = []
-    for rules in parties:
+    for log, rules in parties:
+        if not log:
+            continue
         for column, error in ("length_cm", length_error), ("top_mm", diameter_error):
             for sign in -1, 1:
                 for distance in range(1, error + 1):
@@ -70,6 +75,23 @@ def stake(log, parties, prices, length_error, diameter_error):
                         changes.append(abs(value(other, rules, prices)[1] - value(log, rules, prices)[1]))
                         break
     return max(changes, default=None)
+
+
+def swapped_lists(sellers, buyers):
+    """Returns the seller's list, and what each of the five swaps makes of it."""
+    lists = [sellers, {name: log for name, log in sellers.items() if name in buyers}]
+    lists.append({**buyers, **lists[-1]})
+    for columns in ["length_cm"], ["top_mm", "butt_mm"], ["defect_cm", "defect_mm"]:
+        lists.append({name: {**log, **{key: buyers[name][key] for key in columns}} for name, log in lists[-1].items()})
+    return lists
+
+
+def disagreements(sellers, buyers, length_error, diameter_error):
+    """Returns each figure that one log's entries disagree about, with what they say."""
+    if not sellers or not buyers:
+        return [["listed", "yes" if sellers else "no", "yes" if buyers else "no"]]
+    errors = dict(length_cm=length_error, top_mm=diameter_error, butt_mm=diameter_error, defect_cm=0, defect_mm=0)
+    return [[key, sellers[key], buyers[key]] for key in errors if abs(sellers[key] - buyers[key]) > 2 * errors[key]]
 
 
 def random_rules(rng):
@@ -100,12 +122,31 @@ def random_log(rng, number):
     }
 
 
+def remeasured(rng, log, length_error, diameter_error):
+    """Returns another entry for the log, often at the edge of what the error explains."""
+    other = dict(log)
+    for column, error in ("length_cm", length_error), ("top_mm", diameter_error), ("butt_mm", diameter_error):
+        distance = rng.choice([0, 0, 0, 1, 2 * error, 2 * error, 2 * error + 1, 400])
+        other[column] = max(1, log[column] + rng.choice([-1, 1]) * distance)
+    other["butt_mm"] = max(other["butt_mm"], other["top_mm"])
+    for column, whole in ("defect_cm", "length_cm"), ("defect_mm", "top_mm"):
+        other[column] = min(other[whole], rng.choice([log[column]] * 9 + [0, log[column] + 1, log[whole] + 1]))
+    return other
+
+
+def random_sellers_logs(rng, logs, errors):
+    shared = rng.sample(logs, rng.choice([len(logs), rng.randint(1, len(logs))]))
+    sellers = [remeasured(rng, log, *errors) for log in shared]
+    sellers += [random_log(rng, 100 + number) for number in range(rng.randint(0, 4))]
+    return rng.sample(sellers, len(sellers))
+
+
 def write(name, rows):
     with open(name, "w", newline="") as file:
         csv.writer(file).writerows(rows)
 
 
-def check(seed):
+def check(seed, has_two_lists):
     rng = random.Random(seed)
     seller, buyer = random_rules(rng), random_rules(rng)
     logs = [random_log(rng, number) for number in range(rng.randint(1, 20))]
@@ -118,24 +159,36 @@ def check(seed):
     write("prices.csv", [["from_mm", "kr_per_m3"], *prices.items()])
     command = [os.environ["PROGRAM"], "logs.csv", "--rules", "rules.csv", "--prices", "prices.csv"]
     command += ["--length-error", str(errors[0]), "--diameter-error", str(errors[1]), "--order", ",".join(order)]
+    sellers_logs = logs
+    if has_two_lists:
+        sellers_logs = random_sellers_logs(rng, logs, errors)
+        write("mill.csv", [logs[0].keys()] + [log.values() for log in sellers_logs])
+        command += ["--seller-logs", "mill.csv"]
     sheet = subprocess.check_output(command, encoding="utf-8")
     rows = list(csv.DictReader(io.StringIO(subprocess.check_output(command + ["--csv"], encoding="utf-8-sig"))))
 
-    stages = [seller]
+    sellers, buyers = ({log["id"]: log for log in listed} for listed in (sellers_logs, logs))
+    load = list(buyers) + [name for name in sellers if name not in buyers]
+    swaps = LIST_SWAPS + order if has_two_lists else order
+    stages = [(listed, seller) for listed in (swapped_lists(sellers, buyers) if has_two_lists else [buyers])]
     for rule in order:
-        stages.append({**stages[-1], **{name: buyer[name] for name in RULES[rule]}})
-    values = [[value(log, rules, prices) for rules in stages] for log in logs]
-    stakes = {log["id"]: stake(log, (seller, buyer), prices, *errors) for log in logs}
+        stages.append((buyers, {**stages[-1][1], **{name: buyer[name] for name in RULES[rule]}}))
+    values = [[value(listed.get(name), rules, prices) for listed, rules in stages] for name in load]
+    stakes = {name: stake([(sellers.get(name), seller), (buyers.get(name), buyer)], prices, *errors) for name in load}
 
-    assert [row["id"] for row in rows] == list(stakes), seed
-    for log, row, steps in zip(logs, rows, values):
-        expected = {"difference_kr": steps[4][1] - steps[0][1], "remeasure_stake_kr": stakes[log["id"]]}
-        for party, rules, (volume, price) in ("seller", seller, steps[0]), ("buyer", buyer, steps[4]):
-            expected[f"{party}_class_mm"] = (class_of(log, rules) or [None])[0]
-            expected[f"{party}_length_cm"] = payable(log, rules)
-            expected[f"{party}_m3"], expected[f"{party}_kr"] = volume, price
-        for at, rule in enumerate(order):
-            expected[f"{rule}_kr"] = steps[at + 1][1] - steps[at][1]
+    assert [row["id"] for row in rows] == load, seed
+    for row, steps in zip(rows, values):
+        expected = {"difference_kr": steps[-1][1] - steps[0][1], "remeasure_stake_kr": stakes[row["id"]]}
+        for party, listed, rules in ("seller", sellers, seller), ("buyer", buyers, buyer):
+            log = listed.get(row["id"])
+            if log:
+                expected[f"{party}_class_mm"] = (class_of(log, rules) or [None])[0]
+                expected[f"{party}_length_cm"] = payable(log, rules)
+                expected[f"{party}_m3"], expected[f"{party}_kr"] = value(log, rules, prices)
+            else:
+                expected.update({name: None for name in row if name.startswith(party)})
+        for at, swap in enumerate(swaps):
+            expected[f"{swap}_kr"] = steps[at + 1][1] - steps[at][1]
         assert {name: Fraction(row[name]) if row[name] else None for name in expected} == expected, (seed, row)
 
     def change(start, end):
@@ -145,10 +198,24 @@ def check(seed):
         return tuple(sum(steps[stage][part] for steps in values) for part in (0, 1))
 
     printed = [tuple(map(Fraction, pair)) for pair in re.findall(r"(\S+\.\d{4}) +(\S+)$", sheet, re.M)]
-    assert printed == [total(0), *(change(at, at + 1) for at in range(4)), total(4), change(0, 4)], seed
+    assert printed == [total(0), *(change(at, at + 1) for at in range(len(swaps))), total(-1), change(0, -1)], seed
     marked = [name for name in stakes if stakes[name] is not None]
-    assert re.findall(r"^L\d+", sheet, re.M) == sorted(marked, key=lambda name: -stakes[name]), seed
+    sections = sheet.split("\n\n")
+    assert len(sections) == 5 + has_two_lists, seed
+    assert re.findall(r"^L\d+", sections[-1], re.M) == sorted(marked, key=lambda name: -stakes[name]), seed
+
+    if has_two_lists:
+        amounts = {name: steps[5][1] - steps[0][1] for name, steps in zip(load, values)}
+        expected = []
+        for name in sorted(load, key=lambda name: -abs(amounts[name])):
+            amount = f"{float(amounts[name]):+.2f}" if amounts[name] else "0.00"
+            for at, row in enumerate(disagreements(sellers.get(name), buyers.get(name), *errors)):
+                expected.append(list(map(str, row if at else [name, *row, amount])))
+        heading, *table = sections[-2].splitlines()
+        assert [line.split() for line in table[1:]] == expected, seed
+        count = sum(len(row) == 5 for row in expected)
+        assert (f": {count} of {len(load)}," if count else "The lists agree") in heading, seed
 
 
-for seed in range(200):
-    check(seed)
+for seed in range(400):
+    check(seed, has_two_lists=seed >= 200)
