@@ -171,6 +171,8 @@ pub fn explain(logs: [Log], terms: Terms, order: Order) -> Dispute {
     }
   }
 
+  claim if succeeds { result.list_causes.is_empty() }
+
   // Each rule is listed once, in the order that was asked for.
   claim if succeeds { result.rule_causes.map(cause => cause.rule) == order }
   claim if succeeds {
@@ -212,7 +214,7 @@ pub fn explain(logs: [Log], terms: Terms, order: Order) -> Dispute {
 
 // The log once this many of the lists' swaps have been made, or none if it isn't counted then. A
 // defect may be larger than this log, which leaves it with no class or no payable length.
-fn mixed_log(entries: Entries, swaps: Int) -> Log? {
+fn mixed_log(entries: Entries, swaps: Size) -> Log? {
   claim if swaps == 0 { result == entries.seller }
   claim if swaps == ListSwap.all.size { result == entries.buyer }
 
@@ -229,7 +231,7 @@ fn mixed_log(entries: Entries, swaps: Int) -> Log? {
   }
 }
 
-fn is_made(swap: ListSwap, swaps: Int) -> Bool { Int(swap) < swaps }
+fn is_made(swap: ListSwap, swaps: Size) -> Bool { Int(swap) < swaps }
 
 // What one swap makes of the log as it stands.
 spec fn after_swap(standing: Log?, entries: Entries, swap: ListSwap) -> Log? {
@@ -289,7 +291,26 @@ pub fn share_of_lists(entries: Entries, terms: Terms) -> Kronor {
   terms.sellers_amount(entries.buyer).price - terms.sellers_amount(entries.seller).price
 }
 
-fn mixed_total(logs: [Entries], terms: Terms, swaps: Int) -> Amount {
+spec fn is_mixed_total(amount: Amount, logs: [Entries], terms: Terms, swaps: Size) -> Bool {
+  amount.volume == logs.sum(log => terms.sellers_amount(mixed_log(log, swaps)).volume)
+    and amount.price == logs.sum(log => terms.sellers_amount(mixed_log(log, swaps)).price)
+}
+
+proof fn uncounted_logs_add_nothing(logs: [Entries], terms: Terms, swaps: Size) {
+  claim total_volume(logs.filter_map(log => mixed_log(log, swaps)), terms.seller, terms.prices)
+    == logs.sum(log => terms.sellers_amount(mixed_log(log, swaps)).volume)
+  claim total_price(logs.filter_map(log => mixed_log(log, swaps)), terms.seller, terms.prices)
+    == logs.sum(log => terms.sellers_amount(mixed_log(log, swaps)).price)
+
+  if logs.size > 0 {
+    uncounted_logs_add_nothing(logs[..logs.size - 1], terms, swaps)
+  }
+}
+
+fn mixed_total(logs: [Entries], terms: Terms, swaps: Size) -> Amount {
+  claim if succeeds { is_mixed_total(result, logs, terms, swaps) }
+
+  proof uncounted_logs_add_nothing(logs, terms, swaps)
   total(logs.filter_map(log => mixed_log(log, swaps)), terms.seller, terms.prices)
 }
 
@@ -326,10 +347,18 @@ pub fn explain_load(logs: [Entries], has_two_lists: Bool, terms: Terms, order: O
   seller = mixed_total(logs, terms, 0)
   var so_far = seller, list_causes = List<ListCause>()
   for at, swap in ListSwap.all {
+    invariant is_mixed_total(so_far, logs, terms, at)
+    invariant list_causes.sum(cause => cause.change.price) == so_far.price - seller.price
+    invariant list_causes.sum(cause => cause.change.volume) == so_far.volume - seller.volume
+
     swapped = mixed_total(logs, terms, at + 1)
     list_causes.push(ListCause { swap, change: swapped.minus(so_far) })
     so_far = swapped
   }
 
+  prove logs.filter_map(log => mixed_log(log, 0)) == list_of(:seller, logs)
+  prove logs.filter_map(log => mixed_log(log, 5)) == list_of(:buyer, logs)
+  proof uncounted_logs_add_nothing(logs, terms, 0)
+  proof uncounted_logs_add_nothing(logs, terms, 5)
   Dispute { ..by_rules, seller, list_causes }
 }

@@ -10,6 +10,7 @@ pub type Figure = listed | length_cm | top_mm | butt_mm | defect_cm | defect_mm
 
 // A log, by its position in the load. Its amount is its share of the lists' five causes.
 pub data Disagreement { at: Size, figures: List<Figure>, amount: Kronor }
+  where -4_000_000_000 <= amount <= 4_000_000_000  // No log is worth more.
 
 // Both parties may be off, in opposite directions.
 fn are_too_far_apart(one: Int, other: Int, error: Int) -> Bool { (one - other).abs() > 2 * error }
@@ -42,15 +43,33 @@ spec fn is_reading_of(entry: Log?, actual: Log, error: MeasuringError) -> Bool {
     and log.defect_diameter == actual.defect_diameter
 }
 
+spec fn halfway(one: Log, other: Log) -> Log {
+  Log {
+    ..one,
+    length: (one.length + other.length) / 2,
+    top: (one.top + other.top) / 2,
+    butt: (one.butt + other.butt) / 2,
+  }
+}
+
 fn disputed_figures(entries: Entries, error: MeasuringError) -> List<Figure> {
   claim result.is_empty() == is_explained(entries, error)
+
+  // If any log explains both entries, the one halfway between them does.
+  prove if entries.seller is some(seller)
+      and entries.buyer is some(buyer)
+      and not Figure.all.any(figure => is_disputed(figure, entries, error)) {
+    is_reading_of(seller, halfway(seller, buyer), error)
+      and is_reading_of(buyer, halfway(seller, buyer), error)
+  }
 
   Figure.all.filter(figure => is_disputed(figure, entries, error))
 }
 
 // The largest amount comes first, whatever its sign, and ties keep the load's order.
 spec fn Disagreement.comes_before(self, other: Disagreement) -> Bool {
-  @amount.abs() > other.amount.abs() or (@amount.abs() == other.amount.abs() and @at < other.at)
+  @amount.abs().units > other.amount.abs().units
+    or (@amount.abs().units == other.amount.abs().units and @at < other.at)
 }
 
 pub fn find(logs: [Entries], terms: Terms, error: MeasuringError) -> List<Disagreement> {
@@ -79,6 +98,17 @@ pub fn find(logs: [Entries], terms: Terms, error: MeasuringError) -> List<Disagr
       found.push(Disagreement { at, figures, amount: causes.share_of_lists(log, terms) })
     }
   }
+
+  by_amount(found)
+}
+
+fn by_amount(take found: List<Disagreement>) -> List<Disagreement> {
+  proved require every j in 0..found.size {
+    every i in 0..j { found[i].at < found[j].at }
+  }
+
+  claim is_permutation(result, old found)
+  claim every i in 1..result.size { result[i - 1].comes_before(result[i]) }
 
   found.sort_by_int(log => -log.amount.abs().units)
   found

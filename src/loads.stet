@@ -35,6 +35,7 @@ pub type Load {
 // Without a list from the seller, both parties go by the buyer's.
 pub fn of_one_list(take list: LogList) -> Load {
   claim result.is_just(old list)
+  claim every party: Party { list_of(party, result.logs) == old list.logs }
 
   logs = list.logs.map(log => Entries { seller: log, buyer: log })
   Load { ids: list.ids, logs, has_two_lists: false, separator: list.separator }
@@ -57,12 +58,33 @@ pub fn matched(buyer: LogList, seller: LogList) -> Load {
   claim if succeeds { list_of(:buyer, result.logs) == buyer.logs }
   claim if succeeds { is_permutation(list_of(:seller, result.logs), seller.logs) }
 
-  var positions = Map<Text, Size>()
-  for at, id in buyer.ids { positions[as_seen(id)] = at }
-
+  positions = positions_of(buyer.ids)
   var ids = buyer.ids, logs = buyer.logs.map(log => Entries { seller: none, buyer: log })
   for at, log in seller.logs {
+    invariant logs.size == ids.size and buyer.ids.size <= ids.size <= buyer.ids.size + at
+    invariant ids == buyer.ids + seller.ids[..at].filter(id => not has_id(buyer, id))
+    invariant (ids.size < buyer.ids.size + at) == any i in 0..at { has_id(buyer, seller.ids[i]) }
+    invariant every i in 0..buyer.ids.size {
+      ids[i] == buyer.ids[i] and logs[i].buyer == buyer.logs[i]
+    }
+
+    invariant every i in buyer.ids.size..ids.size {
+      logs[i].buyer is none and not has_id(buyer, ids[i])
+    }
+
+    invariant every i, entries in logs { is_entry_so_far(entries.seller, seller, at, ids[i]) }
+    invariant logs.filter_map(entries => entries.listed_by(:buyer)) == buyer.logs
+    invariant is_permutation(
+      logs.filter_map(entries => entries.listed_by(:seller)),
+      seller.logs[..at],
+    )
+
+    prove seller.logs[..at + 1] == seller.logs[..at] + [log]
+    prove positions.has(as_seen(seller.ids[at])) == has_id(buyer, seller.ids[at])
     if positions.get(as_seen(seller.ids[at])) is some(position) {
+      prove is_same_id(ids[position], seller.ids[at])
+      prove logs[position].seller is none
+      proof filling_a_gap_adds_one_log(logs, position, log)
       logs[position].seller = log
     } else {
       ids.push(seller.ids[at])
@@ -77,6 +99,34 @@ pub fn matched(buyer: LogList, seller: LogList) -> Load {
   Load { ids, logs, has_two_lists: true, separator: buyer.separator }
 }
 
+// Where each id is, by how a reader sees it.
+fn positions_of(ids: [Text]) -> Map<Text, Size> {
+  claim every id in ids { result.has(as_seen(id)) }
+  claim every seen, at in result { at < ids.size and as_seen(ids[at]) == seen }
+
+  var positions = Map<Text, Size>()
+  for at, id in ids { positions[as_seen(id)] = at }
+  positions
+}
+
+spec fn is_entry_so_far(entry: Log?, list: LogList, count: Int, id: Str) -> Bool {
+  match entry {
+    none => every at, own in list.ids { at >= count or not is_same_id(own, id) }
+    some(log) => any at, own in list.ids {
+      at < count and is_same_id(own, id) and list.logs[at] == log
+    }
+  }
+}
+
+proof fn filling_a_gap_adds_one_log(logs: [Entries], at: Int, log: Log) {
+  require 0 <= at < logs.size and logs[at].seller is none
+  claim is_permutation(
+    logs.with_item_at(at, Entries { ..logs[at], seller: log })
+      .filter_map(entries => entries.listed_by(:seller)),
+    logs.filter_map(entries => entries.listed_by(:seller)) + [log],
+  )
+}
+
 spec fn has_id(list: LogList, id: Str) -> Bool { list.ids.any(own => is_same_id(own, id)) }
 
 // Whether this is the list's log with that id, or none if it has no such log.
@@ -86,6 +136,7 @@ spec fn is_entry(entry: Log?, list: LogList, id: Str) -> Bool {
 }
 
 pub spec fn Load.is_match_of(self, buyer: LogList, seller: LogList) -> Bool {
+  opaque
   @has_two_lists
     and @separator == buyer.separator
     and @ids == buyer.ids + seller.ids.filter(id => not has_id(buyer, id))

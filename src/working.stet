@@ -138,6 +138,17 @@ fn log_row(load: Load, at: Size, terms: Terms, order: Order, stake: Kronor?) -> 
 
   (log, separator) = (load.logs[at], load.separator)
   dispute = causes.explain_load([log], load.has_two_lists, terms, order)
+  proof one_log_is_listed_or_not(log)
+  prove dispute.seller.price == price_of(log.seller, terms.seller, terms.prices) by {
+    cases log.seller
+  }
+
+  prove dispute.buyer.price == price_of(log.buyer, terms.buyer, terms.prices) by { cases log.buyer }
+  prove every step, cause in dispute.rule_causes {
+    cause.change.price
+      == if log.buyer is some(buyers) { causes.share(buyers, terms, order, step) } else { 0 }
+  }
+
   var row: List<Text> = [load.ids[at]]
   row += valuation_cells(log.seller, terms.seller, terms.prices, separator)
   row += valuation_cells(log.buyer, terms.buyer, terms.prices, separator)
@@ -145,7 +156,33 @@ fn log_row(load: Load, at: Size, terms: Terms, order: Order, stake: Kronor?) -> 
   row += dispute.rule_causes.map(cause => number_cell(cause.change.price, separator))
   row.push(number_cell(dispute.buyer.price - dispute.seller.price, separator))
   row.push(if stake is some(amount) { number_cell(amount, separator) } else { "" })
+  spec rules_start = first_rule_column(load.has_two_lists)
+  prove row.size == rules_start + 6
+  prove row[first_cause_column..rules_start].sum(cell => kronor_in(cell) else 0)
+    == dispute.list_causes.sum(cause => cause.change.price)
+  prove row[rules_start..row.size - 2].sum(cell => kronor_in(cell) else 0)
+    == dispute.rule_causes.sum(cause => cause.change.price)
+  prove (kronor_in(row[seller_column]) else 0) == dispute.seller.price
+  prove (kronor_in(row[buyer_column]) else 0) == dispute.buyer.price
   row
+}
+
+spec fn price_of(entry: Log?, rules: Rules, prices: PriceList) -> Kronor {
+  if entry is some(log) { pricing.value(log, rules, prices).price } else { 0 }
+}
+
+proof fn one_log_is_listed_or_not(log: Entries) {
+  claim if log.seller is some(own) {
+    loads.list_of(:seller, [log]) == [own]
+  } else {
+    loads.list_of(:seller, [log]).is_empty()
+  }
+
+  claim if log.buyer is some(own) {
+    loads.list_of(:buyer, [log]) == [own]
+  } else {
+    loads.list_of(:buyer, [log]).is_empty()
+  }
 }
 
 fn number_cell<D: Decimal>(number: D, separator: csv.Separator) -> Text {
