@@ -4,6 +4,8 @@ import ./loads { Entries, list_of }
 import ./pricing { CubicMetres, Kronor, PriceList }
 import ./scaling { Log, Rules }
 
+part lemmas/causes
+
 pub data Terms { seller: Rules, buyer: Rules, prices: PriceList }
   where prices.covers(seller) and prices.covers(buyer)
 
@@ -294,17 +296,6 @@ pub fn share_of_lists(entries: Entries, terms: Terms) -> Kronor {
 spec fn is_mixed_total(amount: Amount, logs: [Entries], terms: Terms, swaps: Size) -> Bool {
   amount.volume == logs.sum(log => terms.sellers_amount(mixed_log(log, swaps)).volume)
     and amount.price == logs.sum(log => terms.sellers_amount(mixed_log(log, swaps)).price)
-}
-
-proof fn uncounted_logs_add_nothing(logs: [Entries], terms: Terms, swaps: Size) {
-  claim total_volume(logs.filter_map(log => mixed_log(log, swaps)), terms.seller, terms.prices)
-    == logs.sum(log => terms.sellers_amount(mixed_log(log, swaps)).volume)
-  claim total_price(logs.filter_map(log => mixed_log(log, swaps)), terms.seller, terms.prices)
-    == logs.sum(log => terms.sellers_amount(mixed_log(log, swaps)).price)
-
-  if logs.size > 0 {
-    uncounted_logs_add_nothing(logs[..logs.size - 1], terms, swaps)
-  }
 }
 
 fn mixed_total(logs: [Entries], terms: Terms, swaps: Size) -> Amount {

@@ -4,6 +4,8 @@ import ./inputs { LogList, are_distinct, as_seen, is_same_id }
 import ./scaling { Log }
 import ./tables { Problem }
 
+part lemmas/loads
+
 pub type Party = seller | buyer
 
 // What each party's list says about one log.
@@ -82,6 +84,7 @@ pub fn matched(buyer: LogList, seller: LogList) -> Load {
     prove seller.logs[..at + 1] == seller.logs[..at] + [log]
     prove positions.has(as_seen(seller.ids[at])) == has_id(buyer, seller.ids[at])
     if positions.get(as_seen(seller.ids[at])) is some(position) {
+      // The seller's ids are distinct, so this never replaces an entry.
       prove is_same_id(ids[position], seller.ids[at])
       prove logs[position].seller is none
       proof filling_a_gap_adds_one_log(logs, position, log)
@@ -107,24 +110,6 @@ fn positions_of(ids: [Text]) -> Map<Text, Size> {
   var positions = Map<Text, Size>()
   for at, id in ids { positions[as_seen(id)] = at }
   positions
-}
-
-spec fn is_entry_so_far(entry: Log?, list: LogList, count: Int, id: Str) -> Bool {
-  match entry {
-    none => every at, own in list.ids { at >= count or not is_same_id(own, id) }
-    some(log) => any at, own in list.ids {
-      at < count and is_same_id(own, id) and list.logs[at] == log
-    }
-  }
-}
-
-proof fn filling_a_gap_adds_one_log(logs: [Entries], at: Int, log: Log) {
-  require 0 <= at < logs.size and logs[at].seller is none
-  claim is_permutation(
-    logs.with_item_at(at, Entries { ..logs[at], seller: log })
-      .filter_map(entries => entries.listed_by(:seller)),
-    logs.filter_map(entries => entries.listed_by(:seller)) + [log],
-  )
 }
 
 spec fn has_id(list: LogList, id: Str) -> Bool { list.ids.any(own => is_same_id(own, id)) }

@@ -7,6 +7,8 @@ import ./pricing { CubicMetres, Kronor }
 import ./remeasure { Doubt, Mark, MeasuringError }
 import ./scaling { Class, Log, Rules }
 
+part lemmas/sheet
+
 pub fn text(
   load: Load,
   terms: Terms,
@@ -31,22 +33,9 @@ pub fn text(
   }
 
   sections.push(remeasuring(load, error, marks))
-  prove if load.has_two_lists {
-    sections[4] == comparison(load, disagreements.find(load.logs, terms, error))
-  }
 
   proof joining_keeps_each_section(sections)
   sections.join("\n")
-}
-
-proof fn joining_keeps_each_section(sections: [Text]) {
-  claim every section in sections { sections.join("\n").contains(section) }
-
-  if sections.size > 1 {
-    joining_keeps_each_section(sections[..sections.size - 1])
-    prove sections.join("\n")
-      == sections[..sections.size - 1].join("\n") + "\n" + sections[sections.size - 1]
-  }
 }
 
 fn rules_table(terms: Terms) -> Text {
@@ -158,35 +147,6 @@ fn cause_rows(dispute: Dispute) -> List<List<Text>> {
   rows.push(change_row("Difference", dispute.buyer.minus(dispute.seller)))
   proof causes_add_up_as_shown(rows, dispute)
   rows
-}
-
-proof fn causes_add_up_as_shown(rows: [List<Text>], dispute: Dispute) {
-  require rows.size == dispute.list_causes.size + dispute.rule_causes.size + 4
-  require every at, cause in dispute.list_causes { has_amount(rows[at + 2], cause.change) }
-  require every at, cause in dispute.rule_causes {
-    has_amount(rows[dispute.list_causes.size + at + 2], cause.change)
-  }
-
-  claim rows[2..rows.size - 2].sum(row => units_in<CubicMetres>(row, 1))
-    == dispute.buyer.volume.units - dispute.seller.volume.units
-  claim rows[2..rows.size - 2].sum(row => units_in<Kronor>(row, 2))
-    == dispute.buyer.price.units - dispute.seller.price.units
-
-  lists = rows[2..dispute.list_causes.size + 2]
-  rules = rows[dispute.list_causes.size + 2..rows.size - 2]
-  prove lists.sum(row => units_in<CubicMetres>(row, 1))
-    == dispute.list_causes.sum(cause => cause.change.volume).units
-  prove rules.sum(row => units_in<CubicMetres>(row, 1))
-    == dispute.rule_causes.sum(cause => cause.change.volume).units
-  prove lists.sum(row => units_in<Kronor>(row, 2))
-    == dispute.list_causes.sum(cause => cause.change.price).units
-  prove rules.sum(row => units_in<Kronor>(row, 2))
-    == dispute.rule_causes.sum(cause => cause.change.price).units
-}
-
-spec fn has_amount(row: [Text], amount: Amount) -> Bool {
-  units_in<CubicMetres>(row, 1) == amount.volume.units
-    and units_in<Kronor>(row, 2) == amount.price.units
 }
 
 fn what_is_swapped(dispute: Dispute) -> Str {

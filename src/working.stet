@@ -8,6 +8,8 @@ import ./remeasure { Mark }
 import ./scaling { Log, Rules }
 import ./tables
 
+part lemmas/working
+
 // It has the separator of the buyer's file, and decimal commas if that's a semicolon, so that it
 // opens in the spreadsheet that the logs came from.
 pub fn text(load: Load, terms: Terms, order: Order, marks: [Mark]) -> Text {
@@ -165,24 +167,6 @@ fn log_row(load: Load, at: Size, terms: Terms, order: Order, stake: Kronor?) -> 
   prove (kronor_in(row[seller_column]) else 0) == dispute.seller.price
   prove (kronor_in(row[buyer_column]) else 0) == dispute.buyer.price
   row
-}
-
-spec fn price_of(entry: Log?, rules: Rules, prices: PriceList) -> Kronor {
-  if entry is some(log) { pricing.value(log, rules, prices).price } else { 0 }
-}
-
-proof fn one_log_is_listed_or_not(log: Entries) {
-  claim if log.seller is some(own) {
-    loads.list_of(:seller, [log]) == [own]
-  } else {
-    loads.list_of(:seller, [log]).is_empty()
-  }
-
-  claim if log.buyer is some(own) {
-    loads.list_of(:buyer, [log]) == [own]
-  } else {
-    loads.list_of(:buyer, [log]).is_empty()
-  }
 }
 
 fn number_cell<D: Decimal>(number: D, separator: csv.Separator) -> Text {
