@@ -39,9 +39,44 @@ L4   top 243 mm  241 mm      seller  class 220-229 to 210-219    -4.86
 
 It exits with 1 for a mistake in a file, 2 for a wrong command line, and 3 if the output can't be written. A closed pipe, as with `| head`, ends it quietly with 141.
 
+## The seller's own list
+
+If the sawmill invoices from its own measurements, add them with `--seller-logs example/mill.csv`. That file has the same form as the logs' file, which is then the buyer's. Logs are matched by id, and lists with no id in common are refused with exit code 1. The middle of the sheet becomes:
+
+```text
+Swapping in the buyer's list and rules, one at a time       m³        kr
+By the seller's list and rules                          2.0625   3997.76
+  Logs only the seller lists                           -0.2620   -366.80
+  Logs only the buyer lists                            +0.0830    +74.70
+  Measured lengths                                     -0.0087    -19.14
+  Measured diameters                                   -0.0132    -27.92
+  Defects                                              -0.0357    -78.54
+  Bark deduction                                       -0.1482   -469.42
+  Diameter classes                                     -0.0512    -87.83
+  Length rounding                                      -0.0498    -87.10
+  Shape                                                -0.2786   -514.37
+By the buyer's list and rules                           1.2981   2421.34
+Difference                                             -0.7644  -1576.42
+
+The buyer's price is 1576.42 kr below the seller's.
+
+Where the lists disagree beyond the measuring error: 4 of 7, largest amount first
+Log  Figure     Seller  Buyer       kr
+L7   listed        yes     no  -366.80
+L3   defect_cm       0     30   -78.54
+L6   listed         no    yes   +74.70
+L1   length_cm     436    428   -45.10
+     top_mm        325    317
+```
+
+- The lists' five swaps always come first, in this order, under the seller's rules. `--order` names only the four rules.
+- A log is shown as a disagreement if a list lacks it, if a defect differs, or if a length or a diameter differs by more than twice its measuring error, since both parties may be off. Its amount is its share of the five causes. Smaller differences count in the causes too, so these amounts needn't add up to them.
+- For remeasuring, each party's readings start from its own figures.
+- `--csv` has a row for each log of either list, and five more causes. A party's columns are empty for a log that it doesn't list.
+
 ## The files
 
-All three are CSV, with commas or semicolons, and decimal points or decimal commas. Start from the ones in example/. A file must have one encoding throughout, UTF-8 or Windows-1252, since a mix garbles its ids with no warning. UTF-16 files are refused, and so are CR-only files, whose lines end in a carriage return alone.
+All of them are CSV, with commas or semicolons, and decimal points or decimal commas. Start from the ones in example/. A file must have one encoding throughout, UTF-8 or Windows-1252, since a mix garbles its ids with no warning. UTF-16 files are refused, and so are CR-only files, whose lines end in a carriage return alone.
 
 **Logs** have an `id`, a `length_cm`, and the diameters over bark at the small and large ends, `top_mm` and `butt_mm`. `defect_cm` and `defect_mm` are what defects take off the length and the diameter, and may be empty. Other columns are ignored.
 
@@ -61,14 +96,17 @@ All three are CSV, with commas or semicolons, and decimal points or decimal comm
 
 Proved for all files, logs, rules and orders:
 
-- **Reading.** Each row of the logs' file that isn't empty becomes exactly one log, with that row's id and figures. Rows are accepted as logs if, and only if, there's at least one, each has an id of its own, and each has figures that a log could have. Which ids count as the same is only tested. If the other two files are accepted, each party's rules are those in its own column, and the price list has just the file's prices.
+- **Reading.** Each row of the logs' file that isn't empty becomes exactly one log, with that row's id and figures. Rows are accepted as logs if, and only if, there's at least one, each has an id of its own, and each has figures that a log could have. Which ids count as the same is only tested. If the rules and prices are accepted, each party's rules are those in its own column, and the price list has just the file's prices.
+- **Matching.** The load is the buyer's logs in their order and spelling, then those that only the seller lists, in theirs. Each has both lists' figures for its id, and no log of either list is lost or counted twice. Two valid lists are refused if, and only if, they have no id in common.
 - **A log's price.** Bark, volume and price are worked out as described above, with π to 15 decimals. A log's class is the one of the party's classes that its diameter falls in. A payable length is the longest that the rule allows, and never more than the log's. The price rows are in rising order, and a class gets the one that starts nearest to its bottom, at or below it. No log has a negative price, and one with no class or no payable length costs nothing.
-- **The causes.** Each party's total is the sum of its logs' values under its own rules. Each rule is listed once, in the order asked for, and its cause is what its own swap changes. The causes add up exactly to the difference, in kronor and in m³, and a rule that's written the same for both causes nothing.
-- **Remeasuring.** A log is marked, once, if and only if a length or a top diameter within the measuring error would alter its class or payable length for one of the parties. Only readings from 0 to 5000 count. Each of its readings is within that measure's error, alters the log for the party named, and is the nearest that does in its direction. No party, measure or direction is left out. The largest stake comes first, and ties keep the file's order.
-- **The printed figures.** The cells of the sheet's table of causes read back as the totals, the causes and the difference, so they add up as printed. The remeasuring table has the marked logs in order, and no others, with a row for each reading that gives its party and price change. `--csv` has one row for each log, whose cells read back as its two prices, its share of each cause, its difference and its stake. The shares add up along the row to the difference, and down each column to the sheet's cause.
-- **The whole run.** What's printed is worked out from the logs, rules and prices that were read, with the errors that were given. If a file is refused, no report is printed and the exit code is 1. Pricing, explaining and marking never panic, and a load of up to 20 million logs is never too large to add up.
+- **The causes.** Each party's total is the sum of its own list's values under its own rules. Each rule is listed once, in the order asked for, and its cause is what its own swap changes. The causes add up exactly to the difference, in kronor and in m³, and a rule that's written the same for both causes nothing.
+- **The lists' causes.** Each of the five swaps changes only its own part of a log, and its cause is what that changes under the seller's rules. A log's share is zero unless its entries differ in that respect. The rules' causes are those of the buyer's list alone, and all nine add up exactly.
+- **Disagreements.** A log is shown, once, if and only if no log could have been measured as both of its entries, within the error and with the same defects. Its amount is its share of the five causes. The largest comes first, whatever its sign, and ties keep the load's order. Which of its figures get a row, and what the Seller and Buyer columns say, is only tested.
+- **Remeasuring.** A log is marked, once, if and only if a length or a top diameter within the measuring error of a party's own figure would alter its class or payable length for that party. Only readings from 0 to 5000 count. Each of its readings is within that measure's error, alters the log for the party named, and is the nearest that does in its direction. No party, measure or direction is left out. The largest stake comes first, and ties keep the load's order.
+- **The printed figures.** The cells of the sheet's table of causes read back as the totals, the causes and the difference, so they add up as printed. The table of disagreements has those logs in order, and no others, each with its id and amount. The remeasuring table has the marked logs in order, and no others, with a row for each reading that gives its party and price change. `--csv` has one row for each log, whose cells read back as the price of each party that lists it, its share of each cause, its difference and its stake. The shares add up along the row to the difference, and down each column to the sheet's cause.
+- **The whole run.** What's printed is worked out from the logs, rules and prices that were read, with the errors that were given. If a file is refused, no report is printed and the exit code is 1. Pricing, explaining, marking and finding disagreements never panic, and a load of up to 20 million logs is never too large to add up.
 
-The proofs start at the rows and cells that the CSV library reads, and stop at the cells that are handed to the libraries that lay out a table or write CSV. Outside the pricing, explaining and marking, they cover only the runs that don't panic.
+The proofs start at the rows and cells that the CSV library reads, and stop at the cells that are handed to the libraries that lay out a table or write CSV. Outside those four jobs, they cover only the runs that don't panic.
 
 Only tested, by worked examples, by generated files that are read back, and against a separate model in exact fractions (test/model.py):
 
@@ -77,6 +115,7 @@ Only tested, by worked examples, by generated files that are read back, and agai
 - That valid rules and prices are accepted, that a number such as 1.500 is refused, and the messages for mistakes.
 - Laying out the tables and quoting the CSV, and marking the ids that a spreadsheet would change.
 - The sheet's table of rules, its sentences and its "Would change" column, and the classes, lengths, volumes and rates in `--csv`.
+- That a log is worth nothing while a defect is larger than it is, partway through the swaps.
 - That classes which are the same but written differently, such as `180 200` and `180 200 220`, cause nothing.
 
 Checked at run time: that every class has a price before a log is priced, and that a total fits in a number. No test reaches the refusal of a total that doesn't fit, which takes over 20 million logs.
