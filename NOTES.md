@@ -2,11 +2,11 @@
 
 ## Open questions about the spec
 
-None.
+- With `--whole-kronor`, may a cause or the difference go to the krona on its other side, so that the table still adds up? The ticket sends every amount to the nearest krona, but on many loads those figures would break rule 1 or rule 8. For now the rules win on just those loads, as the last lines below describe. The two prices are always the nearest.
 
 ## Rules that must always hold
 
-1. The listed causes add up exactly to the difference between the two prices, in kronor and in m³. With the seller's list, that's all nine.
+1. The listed causes add up exactly to the difference between the two prices, in kronor and in m³. With the seller's list, that's all nine. It holds for the figures as they're printed, in whole kronor too.
 2. Each party's price is what its own list gives under its own rules, with each log counted once.
 3. A rule that we both apply in the same way is never blamed for anything.
 4. I'm only sent to remeasure a log if a change within the measuring error would alter its class or payable length, and no such log is left off the list. Each party's readings start from its own figures, and a disagreement alone marks nothing.
@@ -15,6 +15,9 @@ None.
 7. A mistake in my files is pointed out, and never turned into a price.
 8. What the lists agree on is never blamed: a log's share of a list's cause is zero unless its entries differ in that respect. The four rules' causes are the same as without the seller's list.
 9. A log is shown as a disagreement, once, if and only if the measuring error can't explain its entries.
+10. With `--whole-kronor`, each party's price on the sheet is its exact price, to the nearest krona.
+11. No amount on the sheet is a krona or more from the exact one.
+12. The sheet lists the same logs, in the same order, with `--whole-kronor` as without it.
 
 ## Other rules that a user would notice
 
@@ -35,3 +38,7 @@ None.
 - Logs are matched by id. The load is the buyer's logs in their order, then those that only the seller lists, in theirs. Counts and ties go by the load, and a shared id is printed as the buyer typed it.
 - The lists' five swaps always come first, in one order, and each is shown even if it's zero. If a defect is larger than its log partway through them, the log has no volume or value at that step.
 - The measuring error explains a length or a diameter that differs by up to twice the error. It never explains a missing log, or a defect that differs. A disagreement is shown even if its amount is 0.00.
+- With `--whole-kronor`, the difference is the buyer's printed price less the seller's. So prices of 100.49 and 100.50 differ by 1 kr, and 100.50 and 101.49 by 0.
+- If the causes' nearest kronor don't add up, as few causes as possible go to the krona on their other side. Those that end up closest to their exact amounts are chosen, and of equals the first on the sheet. A cause that's a whole number of kronor, such as 0, never moves.
+- To keep rule 8, the four rules' causes are rounded as if there were no seller's list, and the lists' five make up the rest. So one cause in each group may move even if the nine nearest kronor would add up.
+- The amounts in the disagreements and the remeasuring list always go to the nearest krona, so a log's may be 1 kr from a cause that comes from that log alone.
