@@ -2,6 +2,7 @@
 // buyer's, one part at a time.
 import ./loads { Entries, list_of }
 import ./pricing { CubicMetres, Kronor, PriceList }
+import ./rounding { is_near, is_nearest }
 import ./scaling { Log, Rules }
 
 part lemmas/causes
@@ -70,6 +71,10 @@ pub type Dispute {
   claim @list_causes.sum(cause => cause.change.volume)
       + @rule_causes.sum(cause => cause.change.volume)
     == @buyer.volume - @seller.volume
+
+  // No price is negative, including the one between the lists' swaps and the rules'.
+  claim @seller.price >= 0 and @buyer.price >= 0
+  claim @buyer.price - @rule_causes.sum(cause => cause.change.price) >= 0
 
 // The logs' total doesn't fit in a number.
 pub data TooLarge {}
@@ -352,4 +357,57 @@ pub fn explain_load(logs: [Entries], has_two_lists: Bool, terms: Terms, order: O
   proof uncounted_logs_add_nothing(logs, terms, 0)
   proof uncounted_logs_add_nothing(logs, terms, 5)
   Dispute { ..by_rules, seller, list_causes }
+}
+
+// The dispute with its money in whole kronor. It's still a Dispute, so its causes still add up.
+pub fn Dispute.in_whole_kronor(self) -> Dispute {
+  claim is_nearest(result.seller.price, @seller.price) and result.seller.volume == @seller.volume
+  claim is_nearest(result.buyer.price, @buyer.price) and result.buyer.volume == @buyer.volume
+  claim is_near(result.buyer.price - result.seller.price, @buyer.price - @seller.price)
+  claim result.list_causes.size == @list_causes.size
+  claim every at, cause in result.list_causes {
+    cause.swap == @list_causes[at].swap and is_rounding_of(cause.change, @list_causes[at].change)
+  }
+
+  claim result.rule_causes.size == @rule_causes.size
+  claim every at, cause in result.rule_causes {
+    cause.rule == @rule_causes[at].rule and is_rounding_of(cause.change, @rule_causes[at].change)
+  }
+
+  seller = Amount { ..@seller, price: rounding.nearest(@seller.price) }
+  buyer = Amount { ..@buyer, price: rounding.nearest(@buyer.price) }
+  by_lists = @list_causes.map(cause => cause.change.price)
+  by_rules = @rule_causes.map(cause => cause.change.price)
+
+  // The two groups meet at the price of the buyer's list by the seller's rules. They're rounded
+  // apart, so that the seller's list has no bearing on the rules' causes.
+  between = rounding.nearest(@buyer.price - by_rules.sum())
+  var list_causes = @list_causes, rule_causes = @rule_causes
+  for at, price in rounding.adding_up_to(between - seller.price, by_lists) {
+    list_causes[at].change.price = price
+  }
+
+  for at, price in rounding.adding_up_to(buyer.price - between, by_rules) {
+    rule_causes[at].change.price = price
+  }
+
+  Dispute { seller, buyer, list_causes, rule_causes }
+}
+
+// What caused no money is still blamed for none, and no cause changes sides.
+spec fn is_rounding_of(rounded: Amount, exact: Amount) -> Bool {
+  rounded.volume == exact.volume
+    and is_near(rounded.price, exact.price)
+    and (exact.price > 0 or rounded.price <= 0)
+    and (exact.price < 0 or rounded.price >= 0)
+}
+
+pub proof fn rounded_rule_causes_ignore_the_sellers_list(
+  logs: [Entries],
+  terms: Terms,
+  order: Order,
+) {
+  require logs.size <= 20_000_000
+  claim explain_load(logs, true, terms, order).in_whole_kronor().rule_causes
+    == explain(list_of(:buyer, logs), terms, order).in_whole_kronor().rule_causes
 }
