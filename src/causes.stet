@@ -2,7 +2,7 @@
 // buyer's, one part at a time.
 import ./loads { Entries, list_of }
 import ./pricing { CubicMetres, Kronor, PriceList }
-import ./rounding { is_near, is_nearest }
+import ./rounding { is_near, is_nearest, is_whole }
 import ./scaling { Log, Rules }
 
 part lemmas/causes
@@ -359,8 +359,16 @@ pub fn explain_load(logs: [Entries], has_two_lists: Bool, terms: Terms, order: O
   Dispute { ..by_rules, seller, list_causes }
 }
 
+pub spec fn Dispute.has_no_ore(self) -> Bool {
+  is_whole(@seller.price)
+    and is_whole(@buyer.price)
+    and @list_causes.all(cause => is_whole(cause.change.price))
+    and @rule_causes.all(cause => is_whole(cause.change.price))
+}
+
 // The dispute with its money in whole kronor. It's still a Dispute, so its causes still add up.
 pub fn Dispute.in_whole_kronor(self) -> Dispute {
+  claim result.has_no_ore()
   claim is_nearest(result.seller.price, @seller.price) and result.seller.volume == @seller.volume
   claim is_nearest(result.buyer.price, @buyer.price) and result.buyer.volume == @buyer.volume
   claim is_near(result.buyer.price - result.seller.price, @buyer.price - @seller.price)

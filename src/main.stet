@@ -22,6 +22,7 @@ data Options {
   diameter_error: Millimetres,  // how far off a diameter may be, either way
   order: Text?,  // the order in which the rules are swapped (default bark,classes,length,shape)
   csv: Bool,  // print each log's figures as CSV, in place of the sheet
+  whole_kronor: Bool,  // print the sheet's money without öre (--csv keeps them)
 }
 
 Options is cli.Cli {
@@ -82,11 +83,12 @@ spec fn Options.error(self) -> MeasuringError {
 
 fn report(options: Options, order: Order) -> Text {
   // What's printed is worked out from what was read, with the errors and the order that were given.
-  claim before sheet.text(load, terms, dispute, error, marks) {
+  claim before sheet.text(load, terms, dispute, error, marks, precision) {
     were_read(load, terms, options)
       and error == options.error()
       and marks == remeasure.marks(load.logs, terms, error)
       and dispute == causes.explain_load(load.logs, load.has_two_lists, terms, order)
+      and (precision is :whole_kronor) == options.whole_kronor
   }
 
   claim before working.text(load, terms, swaps, marks) {
@@ -113,7 +115,8 @@ fn report(options: Options, order: Order) -> Text {
   marks = remeasure.marks(load.logs, terms, error)
   if options.csv { return working.text(load, terms, order, marks) }
   dispute = causes.explain_load(load.logs, load.has_two_lists, terms, order)
-  sheet.text(load, terms, dispute, error, marks)
+  precision: sheet.Precision = if options.whole_kronor { :whole_kronor } else { :ore }
+  sheet.text(load, terms, dispute, error, marks, precision)
 }
 
 fn main() -> u8 {

@@ -5,9 +5,15 @@ import ./disagreements { Disagreement, Figure }
 import ./loads { Load }
 import ./pricing { CubicMetres, Kronor }
 import ./remeasure { Doubt, Mark, MeasuringError }
+import ./rounding
 import ./scaling { Class, Log, Rules }
 
 part lemmas/sheet
+
+// How the sheet prints money.
+pub type Precision = ore | whole_kronor
+
+type WholeKronor = Decimal(0)
 
 pub fn text(
   load: Load,
@@ -15,27 +21,39 @@ pub fn text(
   dispute: Dispute,
   error: MeasuringError,
   marks: [Mark],
+  precision: Precision,
 ) -> Text {
-  claim result.contains(causes_table(dispute))
-  claim result.contains(remeasuring(load, error, marks))
+  claim result.contains(causes_table(as_shown(dispute, precision), precision))
+  claim result.contains(remeasuring(load, error, marks, precision))
   claim if load.has_two_lists {
-    result.contains(comparison(load, disagreements.find(load.logs, terms, error)))
+    result.contains(comparison(load, disagreements.find(load.logs, terms, error), precision))
   }
 
+  shown = as_shown(dispute, precision)
   var sections: List<Text> = [
     "Log volume dispute sheet for {load.logs.size.with_noun("log", "logs")}\n",
     rules_table(terms),
-    causes_table(dispute),
-    verdict(dispute.buyer.price - dispute.seller.price),
+    causes_table(shown, precision),
+    verdict(dispute, shown, precision),
   ]
   if load.has_two_lists {
-    sections.push(comparison(load, disagreements.find(load.logs, terms, error)))
+    sections.push(comparison(load, disagreements.find(load.logs, terms, error), precision))
   }
 
-  sections.push(remeasuring(load, error, marks))
+  sections.push(remeasuring(load, error, marks, precision))
 
   proof joining_keeps_each_section(sections)
   sections.join("\n")
+}
+
+// The causes have to add up as they're printed, so they can't be rounded a cell at a time.
+fn as_shown(dispute: Dispute, precision: Precision) -> Dispute {
+  claim result == if precision is :whole_kronor { dispute.in_whole_kronor() } else { dispute }
+
+  match precision {
+    :ore => dispute
+    :whole_kronor => dispute.in_whole_kronor()
+  }
 }
 
 fn rules_table(terms: Terms) -> Text {
@@ -65,10 +83,11 @@ fn describe(rules: Rules, rule: Rule) -> Text {
   }
 }
 
-fn causes_table(dispute: Dispute) -> Text {
-  claim result == unicode.format_table(cause_rows(dispute), [:left, :right, :right])
+fn causes_table(dispute: Dispute, precision: Precision) -> Text {
+  proved require precision is :ore or dispute.has_no_ore()
+  claim result == unicode.format_table(cause_rows(dispute, precision), [:left, :right, :right])
 
-  unicode.format_table(cause_rows(dispute), [:left, :right, :right])
+  unicode.format_table(cause_rows(dispute, precision), [:left, :right, :right])
 }
 
 // The number that a reader sees in a cell. A plus sign may only stand before a number above 0.
@@ -78,38 +97,75 @@ spec fn figure<D: Decimal>(cell: Str) -> D? {
   if D.read(digits) is some(number) and number.units > 0 { number } else { none }
 }
 
+// The money that a reader sees in a cell, in öre.
+spec fn money_in(cell: Str, precision: Precision) -> Int? {
+  match precision {
+    :ore => (try figure<Kronor>(cell)).units
+    :whole_kronor => (try figure<WholeKronor>(cell)).units * 100
+  }
+}
+
+// Whether the cell has this amount, or in whole kronor the nearest to it.
+spec fn shows_money(cell: Str, amount: Kronor, precision: Precision) -> Bool {
+  money_in(cell, precision) is some(shown) and match precision {
+    :ore => shown == amount.units
+    :whole_kronor => rounding.is_nearest(Kronor.units(shown), amount)
+  }
+}
+
 // Whether someone who reads the row finds this title, volume and price.
-spec fn shows(row: [Text], title: [u8], volume: CubicMetres, price: Kronor) -> Bool {
+spec fn shows(
+  row: [Text],
+  title: [u8],
+  volume: CubicMetres,
+  price: Kronor,
+  precision: Precision,
+) -> Bool {
   row.size == 3
     and row[0].bytes == title
     and figure<CubicMetres>(row[1]) == volume
-    and figure<Kronor>(row[2]) == price
+    and money_in(row[2], precision) == price.units
 }
 
 // Whether the causes in a column add up to the difference below them, which is also the buyer's
 // figure less the seller's.
-spec fn adds_up<D: Decimal>(rows: [List<Text>], column: Int) -> Bool {
+spec fn adds_up(rows: [List<Text>], column: fn([Text]) -> Int) -> Bool {
   last = rows.size - 1
   rows.size >= 4
-    and rows[2..last - 1].sum(row => units_in<D>(row, column)) == units_in<D>(rows[last], column)
-    and units_in<D>(rows[last], column)
-      == units_in<D>(rows[last - 1], column) - units_in<D>(rows[1], column)
+    and rows[2..last - 1].sum(row => column(row)) == column(rows[last])
+    and column(rows[last]) == column(rows[last - 1]) - column(rows[1])
 }
 
-spec fn units_in<D: Decimal>(row: [Text], column: Int) -> Int {
-  if row.get(column) is some(cell) and figure<D>(cell) is some(number) { number.units } else { 0 }
+spec fn volume_in(row: [Text]) -> Int {
+  if row.get(1) is some(cell) and figure<CubicMetres>(cell) is some(volume) {
+    volume.units
+  } else {
+    0
+  }
 }
 
-fn cause_rows(dispute: Dispute) -> List<List<Text>> {
+spec fn price_in(row: [Text], precision: Precision) -> Int {
+  if row.get(2) is some(cell) and money_in(cell, precision) is some(price) { price } else { 0 }
+}
+
+fn cause_rows(dispute: Dispute, precision: Precision) -> List<List<Text>> {
+  proved require precision is :ore or dispute.has_no_ore()
   claim result.size == dispute.list_causes.size + dispute.rule_causes.size + 4
   claim shows(
     result[1],
     "By the seller's " + what_is_swapped(dispute),
     dispute.seller.volume,
     dispute.seller.price,
+    precision,
   )
   claim every at, cause in dispute.list_causes {
-    shows(result[at + 2], "  " + cause.swap.title, cause.change.volume, cause.change.price)
+    shows(
+      result[at + 2],
+      "  " + cause.swap.title,
+      cause.change.volume,
+      cause.change.price,
+      precision,
+    )
   }
 
   claim every at, cause in dispute.rule_causes {
@@ -118,6 +174,7 @@ fn cause_rows(dispute: Dispute) -> List<List<Text>> {
       "  " + cause.rule.title,
       cause.change.volume,
       cause.change.price,
+      precision,
     )
   }
 
@@ -126,26 +183,42 @@ fn cause_rows(dispute: Dispute) -> List<List<Text>> {
     "By the buyer's " + what_is_swapped(dispute),
     dispute.buyer.volume,
     dispute.buyer.price,
+    precision,
   )
   claim shows(
     result[result.size - 1],
     "Difference",
     dispute.buyer.volume - dispute.seller.volume,
     dispute.buyer.price - dispute.seller.price,
+    precision,
   )
 
-  claim adds_up<CubicMetres>(result, 1) and adds_up<Kronor>(result, 2)
+  claim adds_up(result, row => volume_in(row)) and adds_up(result, row => price_in(row, precision))
 
   swapped = what_is_swapped(dispute)
   var rows: List<List<Text>> = [
     ["Swapping in the buyer's {swapped}, one at a time", "m³", "kr"],
-    ["By the seller's {swapped}", "{dispute.seller.volume}", "{dispute.seller.price}"],
+    [
+      "By the seller's {swapped}",
+      "{dispute.seller.volume}",
+      money(dispute.seller.price, precision),
+    ],
   ]
-  for cause in dispute.list_causes { rows.push(change_row("  {cause.swap.title}", cause.change)) }
-  for cause in dispute.rule_causes { rows.push(change_row("  {cause.rule.title}", cause.change)) }
-  rows.push(["By the buyer's {swapped}", "{dispute.buyer.volume}", "{dispute.buyer.price}"])
-  rows.push(change_row("Difference", dispute.buyer.minus(dispute.seller)))
-  proof causes_add_up_as_shown(rows, dispute)
+  for cause in dispute.list_causes {
+    rows.push(change_row("  {cause.swap.title}", cause.change, precision))
+  }
+
+  for cause in dispute.rule_causes {
+    rows.push(change_row("  {cause.rule.title}", cause.change, precision))
+  }
+
+  rows.push([
+    "By the buyer's {swapped}",
+    "{dispute.buyer.volume}",
+    money(dispute.buyer.price, precision),
+  ])
+  rows.push(change_row("Difference", dispute.buyer.minus(dispute.seller), precision))
+  proof causes_add_up_as_shown(rows, dispute, precision)
   rows
 }
 
@@ -153,8 +226,8 @@ fn what_is_swapped(dispute: Dispute) -> Str {
   if dispute.list_causes.is_empty() { "rules" } else { "list and rules" }
 }
 
-fn change_row(title: Str, change: Amount) -> List<Text> {
-  [title, signed(change.volume), signed(change.price)]
+fn change_row(title: Str, change: Amount, precision: Precision) -> List<Text> {
+  [title, signed(change.volume), signed_money(change.price, precision)]
 }
 
 fn signed<D: Decimal>(number: D) -> Text {
@@ -163,37 +236,62 @@ fn signed<D: Decimal>(number: D) -> Text {
   if number.units > 0 { "+{number.text()}" } else { number.text() }
 }
 
-fn verdict(difference: Kronor) -> Text {
-  if difference == 0 { return "The two prices are the same.\n" }
+fn money(amount: Kronor, precision: Precision) -> Text {
+  claim shows_money(result, amount, precision)
+
+  match precision {
+    :ore => amount.text()
+    :whole_kronor => without_ore(amount).text()
+  }
+}
+
+fn signed_money(amount: Kronor, precision: Precision) -> Text {
+  claim shows_money(result, amount, precision)
+
+  match precision {
+    :ore => signed(amount)
+    :whole_kronor => signed(without_ore(amount))
+  }
+}
+
+fn without_ore(amount: Kronor) -> WholeKronor { WholeKronor(amount.to_int(:half_up)) }
+
+fn verdict(exact: Dispute, shown: Dispute, precision: Precision) -> Text {
+  if exact.buyer.price == exact.seller.price { return "The two prices are the same.\n" }
+  difference = shown.buyer.price - shown.seller.price
+  if difference == 0 { return "The two prices differ by less than 1 kr.\n" }
   direction = if difference < 0 { "below" } else { "above" }
-  "The buyer's price is {difference.abs()} kr {direction} the seller's.\n"
+  "The buyer's price is {money(difference.abs(), precision)} kr {direction} the seller's.\n"
 }
 
 const figure_alignments: [unicode.Align] = [:left, :left, :right, :right, :right]
 
-fn comparison(load: Load, found: [Disagreement]) -> Text {
+fn comparison(load: Load, found: [Disagreement], precision: Precision) -> Text {
   claim if found.size > 0 {
-    result.ends_with(unicode.format_table(comparison_rows(load, found), figure_alignments))
+    result.ends_with(
+      unicode.format_table(comparison_rows(load, found, precision), figure_alignments)
+    )
   }
 
   if found.is_empty() { return "The lists agree within the measuring error.\n" }
 
   count = "{found.size} of {load.logs.size}"
   "Where the lists disagree beyond the measuring error: {count}, largest amount first\n"
-    + unicode.format_table(comparison_rows(load, found), figure_alignments)
+    + unicode.format_table(comparison_rows(load, found, precision), figure_alignments)
 }
 
-fn comparison_rows(load: Load, found: [Disagreement]) -> List<List<Text>> {
+fn comparison_rows(load: Load, found: [Disagreement], precision: Precision) -> List<List<Text>> {
   // Below the headings are each of these logs' rows, in order, and no others.
-  claim result.size > 0 and result[1..] == found.flat_map(log => disagreement_rows(load, log))
+  claim result.size > 0
+    and result[1..] == found.flat_map(log => disagreement_rows(load, log, precision))
 
   var rows: List<List<Text>> = [["Log", "Figure", "Seller", "Buyer", "kr"]]
-  for log in found { rows += disagreement_rows(load, log) }
+  for log in found { rows += disagreement_rows(load, log, precision) }
   rows
 }
 
 // A row for each figure, with the log's id and amount on the first.
-fn disagreement_rows(load: Load, log: Disagreement) -> List<List<Text>> {
+fn disagreement_rows(load: Load, log: Disagreement, precision: Precision) -> List<List<Text>> {
   require log.at < load.logs.size
   claim result.size == log.figures.size
   claim every at, row in result {
@@ -202,7 +300,7 @@ fn disagreement_rows(load: Load, log: Disagreement) -> List<List<Text>> {
       and row[2] == entry_cell(load.logs[log.at].seller, log.figures[at])
       and row[3] == entry_cell(load.logs[log.at].buyer, log.figures[at])
       and if at == 0 {
-        row[0] == load.ids[log.at] and figure<Kronor>(row[4]) == log.amount
+        row[0] == load.ids[log.at] and shows_money(row[4], log.amount, precision)
       } else {
         row[0] == "" and row[4] == ""
       }
@@ -216,7 +314,7 @@ fn disagreement_rows(load: Load, log: Disagreement) -> List<List<Text>> {
       disputed.name,
       entry_cell(entries.seller, disputed),
       entry_cell(entries.buyer, disputed),
-      if at == 0 { signed(log.amount) } else { "" },
+      if at == 0 { signed_money(log.amount, precision) } else { "" },
     ])
   }
 
@@ -237,49 +335,52 @@ fn entry_cell(entry: Log?, disputed: Figure) -> Text {
 
 const doubt_alignments: [unicode.Align] = [:left, :left, :left, :left, :left, :right]
 
-fn remeasuring(load: Load, error: MeasuringError, marks: [Mark]) -> Text {
+fn remeasuring(load: Load, error: MeasuringError, marks: [Mark], precision: Precision) -> Text {
   claim if marks.size > 0 {
-    result.ends_with(unicode.format_table(remeasuring_rows(load, marks), doubt_alignments))
+    result.ends_with(
+      unicode.format_table(remeasuring_rows(load, marks, precision), doubt_alignments)
+    )
   }
 
   within = "a measuring error of ±{error.length} cm and ±{error.diameter} mm"
   if marks.is_empty() { return "No log is worth remeasuring, given {within}.\n" }
 
   "Worth remeasuring, given {within}: {marks.size} of {load.logs.size}, largest stake first\n"
-    + unicode.format_table(remeasuring_rows(load, marks), doubt_alignments)
+    + unicode.format_table(remeasuring_rows(load, marks, precision), doubt_alignments)
 }
 
-fn remeasuring_rows(load: Load, marks: [Mark]) -> List<List<Text>> {
+fn remeasuring_rows(load: Load, marks: [Mark], precision: Precision) -> List<List<Text>> {
   // Below the headings are each marked log's rows, in order, and no others.
-  claim result.size > 0 and result[1..] == marks.flat_map(mark => mark_rows(load, mark))
+  claim result.size > 0 and result[1..] == marks.flat_map(mark => mark_rows(load, mark, precision))
 
   var rows: List<List<Text>> = [["Log", "Measured", "If it were", "Party", "Would change", "kr"]]
-  for mark in marks { rows += mark_rows(load, mark) }
+  for mark in marks { rows += mark_rows(load, mark, precision) }
   rows
 }
 
 // A row for each doubt, with the log's id on the first.
-fn mark_rows(load: Load, mark: Mark) -> List<List<Text>> {
+fn mark_rows(load: Load, mark: Mark, precision: Precision) -> List<List<Text>> {
   require mark.at < load.logs.size
   claim result.size == mark.doubts.size
   claim every at, doubt in mark.doubts {
-    shows_doubt(result[at], doubt) and result[at][0] == if at == 0 { load.ids[mark.at] } else { "" }
+    shows_doubt(result[at], doubt, precision)
+      and result[at][0] == if at == 0 { load.ids[mark.at] } else { "" }
   }
 
   var rows = List<List<Text>>()
   for at, doubt in mark.doubts {
     id = if at == 0 { load.ids[mark.at] } else { "" }
-    rows.push(doubt_row(id, doubt))
+    rows.push(doubt_row(id, doubt, precision))
   }
 
   rows
 }
 
 // Whether the row has the measurement, the other reading, the party and the change in its price.
-spec fn shows_doubt(row: [Text], doubt: Doubt) -> Bool {
+spec fn shows_doubt(row: [Text], doubt: Doubt, precision: Precision) -> Bool {
   row.size == 6
     and row[3] == doubt.party.name
-    and figure<Kronor>(row[5]) == doubt.after.price - doubt.before.price
+    and shows_money(row[5], doubt.after.price - doubt.before.price, precision)
     and match doubt.measure {
       :top => row[1] == "top {doubt.measured} mm" and row[2] == "{doubt.measured + doubt.offset} mm"
       :length =>
@@ -287,8 +388,8 @@ spec fn shows_doubt(row: [Text], doubt: Doubt) -> Bool {
     }
 }
 
-fn doubt_row(id: Str, doubt: Doubt) -> List<Text> {
-  claim shows_doubt(result, doubt) and result[0] == id
+fn doubt_row(id: Str, doubt: Doubt, precision: Precision) -> List<Text> {
+  claim shows_doubt(result, doubt, precision) and result[0] == id
 
   (unit, change) = match doubt.measure {
     :top => ("mm", "class {class_name(doubt.before.class)} to {class_name(doubt.after.class)}")
@@ -301,7 +402,7 @@ fn doubt_row(id: Str, doubt: Doubt) -> List<Text> {
     "{doubt.measured + doubt.offset} {unit}",
     "{doubt.party}",
     change,
-    signed(doubt.price_change()),
+    signed_money(doubt.price_change(), precision),
   ]
 }
 
