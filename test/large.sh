@@ -30,6 +30,9 @@ write_logs 100000
 run --length-error 2 --diameter-error 3
 grep -q "^By the seller's rules  *220893230.0000  *220893230000000.00$" out
 grep -q ': 100000 of 100000,' out
+run --length-error 2 --diameter-error 3 --whole-kronor
+grep -q "^By the seller's rules  *220893230.0000  *220893230000000$" out
+grep -q ': 100000 of 100000,' out
 run --length-error 2 --diameter-error 3 --csv
 test "$(wc -l < out)" -eq 100001
 
@@ -40,6 +43,9 @@ awk 'BEGIN {
 }' > mill.csv
 run --seller-logs mill.csv --length-error 2 --diameter-error 3
 grep -q "^By the seller's list and rules  *110446615.0000  *110446615000000.00$" out
+grep -q ': 150000 of 150000, largest amount first' out
+run --seller-logs mill.csv --length-error 2 --diameter-error 3 --whole-kronor
+grep -q "^By the seller's list and rules  *110446615.0000  *110446615000000$" out
 grep -q ': 150000 of 150000, largest amount first' out
 run --seller-logs mill.csv --length-error 2 --diameter-error 3 --csv
 test "$(wc -l < out)" -eq 150001

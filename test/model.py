@@ -5,6 +5,7 @@ The model follows README.md's words. It lists every class and length, and tries 
 """
 import csv
 import io
+import itertools
 import math
 import os
 import random
@@ -92,6 +93,45 @@ def disagreements(sellers, buyers, length_error, diameter_error):
         return [["listed", "yes" if sellers else "no", "yes" if buyers else "no"]]
     errors = dict(length_cm=length_error, top_mm=diameter_error, butt_mm=diameter_error, defect_cm=0, defect_mm=0)
     return [[key, sellers[key], buyers[key]] for key in errors if abs(sellers[key] - buyers[key]) > 2 * errors[key]]
+
+
+def nearest_krona(amount):
+    return int(rounded(abs(amount), 0)) * (-1 if amount < 0 else 1)
+
+
+def whole_causes(causes, total):
+    """Tries each cause at the krona on either side of it, and returns the best that add up."""
+    def cost(choice):
+        moved = [at for at, cause in enumerate(causes) if choice[at] != nearest_krona(cause)]
+        return len(moved), sum(abs(whole - cause) for whole, cause in zip(choice, causes)), moved
+
+    choices = itertools.product(*({math.floor(cause), math.ceil(cause)} for cause in causes))
+    return list(min((choice for choice in choices if sum(choice) == total), key=cost))
+
+
+def check_whole_kronor(sheet, whole_sheet, prices, seed):
+    """Compares with the sheet in öre. The prices are the seller's, and then one after each swap."""
+    causes = [after - before for before, after in zip(prices, prices[1:])]
+    seller, between, buyer = (nearest_krona(prices[at]) for at in (0, -5, -1))
+    causes = whole_causes(causes[:-4], between - seller) + whole_causes(causes[-4:], buyer - between)
+    difference = buyer - seller
+
+    def signed(number):
+        return f"{number:+}" if number else "0"
+
+    sections = sheet.split("\n\n")
+    cells = iter([str(seller), *map(signed, causes), str(buyer), signed(difference)])
+    amount = re.compile(r"\S+\.\d\d$", re.M)
+    sections[2] = amount.sub(lambda _: next(cells), sections[2])
+    if difference:
+        direction = "below" if difference < 0 else "above"
+        sections[3] = f"The buyer's price is {abs(difference)} kr {direction} the seller's."
+    elif prices[0] != prices[-1]:
+        sections[3] = "The two prices differ by less than 1 kr."
+    for at in range(4, len(sections)):
+        sections[at] = amount.sub(lambda cell: signed(nearest_krona(Fraction(cell[0]))), sections[at])
+    expected = "\n\n".join(sections)
+    assert re.sub(" +", " ", whole_sheet) == re.sub(" +", " ", expected), seed
 
 
 def random_rules(rng):
@@ -199,6 +239,8 @@ def check(seed, has_two_lists):
 
     printed = [tuple(map(Fraction, pair)) for pair in re.findall(r"(\S+\.\d{4}) +(\S+)$", sheet, re.M)]
     assert printed == [total(0), *(change(at, at + 1) for at in range(len(swaps))), total(-1), change(0, -1)], seed
+    whole_sheet = subprocess.check_output(command + ["--whole-kronor"], encoding="utf-8")
+    check_whole_kronor(sheet, whole_sheet, [total(at)[1] for at in range(len(stages))], seed)
     marked = [name for name in stakes if stakes[name] is not None]
     sections = sheet.split("\n\n")
     assert len(sections) == 5 + has_two_lists, seed
