@@ -359,6 +359,11 @@ pub fn explain_load(logs: [Entries], has_two_lists: Bool, terms: Terms, order: O
   Dispute { ..by_rules, seller, list_causes }
 }
 
+// The price of the buyer's list by the seller's rules, where the lists' causes meet the rules'.
+fn Dispute.price_between(self) -> Kronor {
+  @buyer.price - @rule_causes.sum(cause => cause.change.price)
+}
+
 pub spec fn Dispute.has_no_ore(self) -> Bool {
   is_whole(@seller.price)
     and is_whole(@buyer.price)
@@ -382,23 +387,31 @@ pub fn Dispute.in_whole_kronor(self) -> Dispute {
     cause.rule == @rule_causes[at].rule and is_rounding_of(cause.change, @rule_causes[at].change)
   }
 
+  // Each group is rounded by itself, and is at its nearest kronor if those add up.
+  claim result.list_causes.map(cause => cause.change.price) == rounding.adding_up_to(
+    rounding.nearest(@price_between()) - rounding.nearest(@seller.price),
+    @list_causes.map(cause => cause.change.price),
+  )
+  claim result.rule_causes.map(cause => cause.change.price) == rounding.adding_up_to(
+    rounding.nearest(@buyer.price) - rounding.nearest(@price_between()),
+    @rule_causes.map(cause => cause.change.price),
+  )
+
   seller = Amount { ..@seller, price: rounding.nearest(@seller.price) }
   buyer = Amount { ..@buyer, price: rounding.nearest(@buyer.price) }
   by_lists = @list_causes.map(cause => cause.change.price)
   by_rules = @rule_causes.map(cause => cause.change.price)
 
-  // The two groups meet at the price of the buyer's list by the seller's rules. They're rounded
-  // apart, so that the seller's list has no bearing on the rules' causes.
-  between = rounding.nearest(@buyer.price - by_rules.sum())
+  // The groups are rounded apart, so that the seller's list has no bearing on the rules' causes.
+  between = rounding.nearest(@price_between())
+  list_prices = rounding.adding_up_to(between - seller.price, by_lists)
+  rule_prices = rounding.adding_up_to(buyer.price - between, by_rules)
   var list_causes = @list_causes, rule_causes = @rule_causes
-  for at, price in rounding.adding_up_to(between - seller.price, by_lists) {
-    list_causes[at].change.price = price
-  }
+  for at, price in list_prices { list_causes[at].change.price = price }
+  for at, price in rule_prices { rule_causes[at].change.price = price }
 
-  for at, price in rounding.adding_up_to(buyer.price - between, by_rules) {
-    rule_causes[at].change.price = price
-  }
-
+  prove list_causes.map(cause => cause.change.price) == list_prices
+  prove rule_causes.map(cause => cause.change.price) == rule_prices
   Dispute { seller, buyer, list_causes, rule_causes }
 }
 

@@ -1,6 +1,8 @@
 // Rounds money to whole kronor.
 import ./pricing { Kronor }
 
+part lemmas/rounding
+
 pub spec fn is_whole(amount: Kronor) -> Bool { amount.units % 100 == 0 }
 
 // Whether this is a whole number of kronor, and less than a krona from the exact amount.
@@ -25,6 +27,7 @@ pub fn nearest(amount: Kronor) -> Kronor {
 // go to the krona on their other side: the ones that were closest to it, and of equals the first.
 pub fn adding_up_to(total: Kronor, amounts: [Kronor]) -> List<Kronor> {
   proved require is_near(total, amounts.sum())
+  claim terminates
   claim result.size == amounts.size and result.sum() == total
   claim every at, amount in amounts { is_near(result[at], amount) }
   claim if amounts.map(amount => nearest(amount)).sum() == total {
@@ -33,9 +36,14 @@ pub fn adding_up_to(total: Kronor, amounts: [Kronor]) -> List<Kronor> {
 
   var rounded = amounts.map(amount => nearest(amount))
   while rounded.sum() != total {
+    invariant rounded.size == amounts.size and is_whole(rounded.sum())
+    invariant every at, amount in amounts { is_near(rounded[at], amount) }
+    decreases (total.units - rounded.sum().units).abs()
+
     direction = if rounded.sum() < total { 1 } else { -1 }
     lags = List.filled_by(amounts.size, at => (amounts[at] - rounded[at]) * direction)
     furthest = lags.find_max_by(lag => lag) else panic("no amounts add up to a total of zero")
+    prove lags[furthest] > 0 by { some_amount_lags(amounts, rounded, direction) }
     rounded[furthest] += Kronor(direction)
   }
 
