@@ -37,6 +37,9 @@ pub fn adding_up_to(total: Kronor, amounts: [Kronor]) -> List<Kronor> {
   var rounded = amounts.map(amount => nearest(amount))
   while rounded.sum() != total {
     invariant rounded.size == amounts.size and is_whole(rounded.sum())
+
+    // While the sum is a krona or more from the total, some amount was rounded the other way. That
+    // one can cross over and still be within a krona.
     invariant every at, amount in amounts { is_near(rounded[at], amount) }
     decreases (total.units - rounded.sum().units).abs()
 

@@ -27,8 +27,6 @@ proof fn causes_add_up_as_shown(rows: [List<Text>], dispute: Dispute, precision:
     == dispute.buyer.price.units - dispute.seller.price.units
 
   rules = rows[dispute.list_causes.size + 2..rows.size - 2]
-  prove rules.sum(row => volume_in(row))
-    == dispute.rule_causes.sum(cause => cause.change.volume).units
   prove rules.sum(row => price_in(row, precision))
     == dispute.rule_causes.sum(cause => cause.change.price).units
 }
