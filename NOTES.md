@@ -2,7 +2,7 @@
 
 ## Open questions about the spec
 
-- With `--whole-kronor`, may a cause or the difference go to the krona on its other side, so that the table still adds up? The ticket sends every amount to the nearest krona, but on many loads those figures would break rule 1 or rule 8. For now the rules win on just those loads, as the last lines below describe. The two prices are always the nearest.
+- With `--whole-kronor`, may a cause or the difference go to the krona on its other side, so that the table still adds up? The ticket sends every amount to the nearest krona, but on many loads those figures would break rule 1 or rule 8. For now the rules win on just those loads, as README.md and the last lines below describe. The two prices are always the nearest.
 
 ## Rules that must always hold
 

@@ -36,6 +36,7 @@ L4   top 243 mm  241 mm      seller  class 220-229 to 210-219    -4.86
 - `--length-error` and `--diameter-error` say how far off a measurement may be, either way, in whole cm and mm.
 - `--csv` prints each log's classes, lengths, volumes, prices and causes for a spreadsheet, in place of the sheet.
 - `--order shape,length,classes,bark` swaps the rules in another order. Rules act on each other, so that moves money between the causes, but leaves their sum alone.
+- `--whole-kronor` prints the sheet's money without öre. It changes nothing in `--csv`.
 
 It exits with 1 for a mistake in a file, 2 for a wrong command line, and 3 if the output can't be written. A closed pipe, as with `| head`, ends it quietly with 141.
 
@@ -74,6 +75,28 @@ L1   length_cm     436    428   -45.10
 - For remeasuring, each party's readings start from its own figures.
 - `--csv` has a row for each log of either list, and five more causes. A party's columns are empty for a log that it doesn't list.
 
+## Whole kronor
+
+With `--whole-kronor`, the first example's table becomes:
+
+```text
+Swapping in the buyer's rules, one at a time       m³     kr
+By the seller's rules                          1.8259   3580
+  Bark deduction                              -0.1482   -470
+  Diameter classes                            -0.0512    -88
+  Length rounding                             -0.0498    -87
+  Shape                                       -0.2786   -514
+By the buyer's rules                           1.2981   2421
+Difference                                    -0.5278  -1159
+
+The buyer's price is 1159 kr below the seller's.
+```
+
+- The two prices, and the amounts in the disagreements and the remeasuring list, go to the nearest krona, with halves away from zero. Logs are still priced to the öre, and sorted by their exact amounts.
+- The table still adds up, so the difference is that of the two printed prices. If that's 0 though the exact prices differ, the sheet says that they differ by less than 1 kr.
+- The causes go to the nearest krona too, unless they then wouldn't add up. Above, they would come to -1158, so the bark's -469.42, which is closest to a half, is shown as -470. No amount is a krona or more from the exact one.
+- The four rules' causes are rounded in the same way with `--seller-logs` as without it, and the lists' five make up the rest.
+
 ## The files
 
 All of them are CSV, with commas or semicolons, and decimal points or decimal commas. Start from the ones in example/. A file must have one encoding throughout, UTF-8 or Windows-1252, since a mix garbles its ids with no warning. UTF-16 files are refused, and so are CR-only files, whose lines end in a carriage return alone.
@@ -103,7 +126,8 @@ Proved for all files, logs, rules and orders:
 - **The lists' causes.** Each of the five swaps changes only its own part of a log, and its cause is what that changes under the seller's rules. A log's share is zero unless its entries differ in that respect. The rules' causes are those of the buyer's list alone, and all nine add up exactly.
 - **Disagreements.** A log is shown, once, if and only if no log could have been measured as both of its entries, within the error and with the same defects. Its amount is its share of the five causes. The largest comes first, whatever its sign, and ties keep the load's order. Which of its figures get a row, and what the Seller and Buyer columns say, is only tested.
 - **Remeasuring.** A log is marked, once, if and only if a length or a top diameter within the measuring error of a party's own figure would alter its class or payable length for that party. Only readings from 0 to 5000 count. Each of its readings is within that measure's error, alters the log for the party named, and is the nearest that does in its direction. No party, measure or direction is left out. The largest stake comes first, and ties keep the load's order.
-- **The printed figures.** The cells of the sheet's table of causes read back as the totals, the causes and the difference, so they add up as printed. The table of disagreements has those logs in order, and no others, each with its id and amount. The remeasuring table has the marked logs in order, and no others, with a row for each reading that gives its party and price change. `--csv` has one row for each log, whose cells read back as the price of each party that lists it, its share of each cause, its difference and its stake. The shares add up along the row to the difference, and down each column to the sheet's cause.
+- **The printed figures.** In öre, the cells of the sheet's table of causes read back as the totals, the causes and the difference, so they add up as printed. The table of disagreements has those logs in order, and no others, each with its id and amount. The remeasuring table has the marked logs in order, and no others, with a row for each reading that gives its party and price change. `--csv` has one row for each log, whose cells read back as the price of each party that lists it, its share of each cause, its difference and its stake. The shares add up along the row to the difference, and down each column to the sheet's cause.
+- **Whole kronor.** The sheet's tables have the same rows, with the same logs in the same order, and their money reads back as whole kronor. Each party's price, and each amount in the disagreements and the remeasuring table, is the nearest krona. The causes and the difference are less than a krona from the exact ones, and add up as printed. No cause changes sign, and one that's zero stays zero. The rules' causes are their nearest kronor if those add up, and so are the lists'. For a load of up to 20 million logs, the rules' causes are the same as without the seller's list. Which causes move when the nearest don't add up, and that as few as possible do, is only tested.
 - **The whole run.** What's printed is worked out from the logs, rules and prices that were read, with the errors that were given. If a file is refused, no report is printed and the exit code is 1. Pricing, explaining, marking and finding disagreements never panic, and a load of up to 20 million logs is never too large to add up.
 
 The proofs start at the rows and cells that the CSV library reads, and stop at the cells that are handed to the libraries that lay out a table or write CSV. Outside those four jobs, they cover only the runs that don't panic.
