@@ -95,7 +95,7 @@ The buyer's price is 1159 kr below the seller's.
 - The two prices, and the amounts in the disagreements and the remeasuring list, go to the nearest krona, with halves away from zero. Logs are still priced to the öre, and sorted by their exact amounts.
 - The table still adds up, so the difference is that of the two printed prices. If that's 0 though the exact prices differ, the sheet says that they differ by less than 1 kr.
 - The causes go to the nearest krona too, unless they then wouldn't add up. Above, they would come to -1158, so the bark's -469.42, which is closest to a half, is shown as -470. No amount is a krona or more from the exact one.
-- The four rules' causes are rounded in the same way with `--seller-logs` as without it, and the lists' five make up the rest.
+- The four rules' causes are rounded in the same way with `--seller-logs` as without it, and the lists' five make up the rest. So causes may move even if all nine would add up at their nearest kronor.
 
 ## The files
 
@@ -117,25 +117,25 @@ All of them are CSV, with commas or semicolons, and decimal points or decimal co
 
 ## What's proved, and what's tested
 
-Proved for all files, logs, rules and orders:
+The proofs start at the rows and cells that the CSV library reads, and stop at the cells that are handed over to be printed. Within those bounds, these are proved for all files, logs, rules and orders:
 
-- **Reading.** Each row of the logs' file that isn't empty becomes exactly one log, with that row's id and figures. Rows are accepted as logs if, and only if, there's at least one, each has an id of its own, and each has figures that a log could have. Which ids count as the same is only tested. If the rules and prices are accepted, each party's rules are those in its own column, and the price list has just the file's prices.
+- **Reading.** Each row that's read from a list of logs, unless it's empty, becomes exactly one log, with that row's id and figures. Rows are accepted as logs if, and only if, there's at least one, each has an id of its own, and each has figures that a log could have. If the rules and prices are accepted, each party's rules are those in its own column, and the price list has just the file's prices.
 - **Matching.** The load is the buyer's logs in their order and spelling, then those that only the seller lists, in theirs. Each has both lists' figures for its id, and no log of either list is lost or counted twice. Two valid lists are refused if, and only if, they have no id in common.
 - **A log's price.** Bark, volume and price are worked out as described above, with π to 15 decimals. A log's class is the one of the party's classes that its diameter falls in. A payable length is the longest that the rule allows, and never more than the log's. The price rows are in rising order, and a class gets the one that starts nearest to its bottom, at or below it. No log has a negative price, and one with no class or no payable length costs nothing.
 - **The causes.** Each party's total is the sum of its own list's values under its own rules. Each rule is listed once, in the order asked for, and its cause is what its own swap changes. The causes add up exactly to the difference, in kronor and in m³, and a rule that's written the same for both causes nothing.
 - **The lists' causes.** Each of the five swaps changes only its own part of a log, and its cause is what that changes under the seller's rules. A log's share is zero unless its entries differ in that respect. The rules' causes are those of the buyer's list alone, and all nine add up exactly.
 - **Disagreements.** A log is shown, once, if and only if no log could have been measured as both of its entries, within the error and with the same defects. Its amount is its share of the five causes. The largest comes first, whatever its sign, and ties keep the load's order. Which of its figures get a row, and what the Seller and Buyer columns say, is only tested.
-- **Remeasuring.** A log is marked, once, if and only if a length or a top diameter within the measuring error of a party's own figure would alter its class or payable length for that party. Only readings from 0 to 5000 count. Each of its readings is within that measure's error, alters the log for the party named, and is the nearest that does in its direction. No party, measure or direction is left out. The largest stake comes first, and ties keep the load's order.
-- **The printed figures.** In öre, the cells of the sheet's table of causes read back as the totals, the causes and the difference, so they add up as printed. The table of disagreements has those logs in order, and no others, each with its id and amount. The remeasuring table has the marked logs in order, and no others, with a row for each reading that gives its party and price change. `--csv` has one row for each log, whose cells read back as the price of each party that lists it, its share of each cause, its difference and its stake. The shares add up along the row to the difference, and down each column to the sheet's cause.
-- **Whole kronor.** The sheet's tables have the same rows, with the same logs in the same order, and their money reads back as whole kronor. Each party's price, and each amount in the disagreements and the remeasuring table, is the nearest krona. The causes and the difference are less than a krona from the exact ones, and add up as printed. No cause changes sign, and one that's zero stays zero. The rules' causes are their nearest kronor if those add up, and so are the lists'. For a load of up to 20 million logs, the rules' causes are the same as without the seller's list. Which causes move when the nearest don't add up, and that as few as possible do, is only tested.
-- **The whole run.** What's printed is worked out from the logs, rules and prices that were read, with the errors that were given. If a file is refused, no report is printed and the exit code is 1. Pricing, explaining, marking and finding disagreements never panic, and a load of up to 20 million logs is never too large to add up.
-
-The proofs start at the rows and cells that the CSV library reads, and stop at the cells that are handed to the libraries that lay out a table or write CSV. Outside those four jobs, they cover only the runs that don't panic.
+- **Remeasuring.** A log is marked, once, if and only if a length or a top diameter within the measuring error of a party's own figure would alter its class or payable length for that party. Only readings from 0 to 5000 count. Each of its readings is within that measure's error, alters the log for the party named, and is the nearest that does in its direction. No party, measure or direction is left out. A log's stake is the largest price change among those readings, which may be less than the whole error could cause. The largest stake comes first, and ties keep the load's order.
+- **The printed figures.** In öre, the cells of the sheet's table of causes read back as the totals, the causes and the difference, so they add up as printed. The table of disagreements has those logs in order, and no others, each with its id and amount. The remeasuring table has the marked logs in order, and no others, with a row for each reading that gives its party and price change. `--csv` has one row for each log, whose cells read back as the price of each party that lists it, its share of each cause, its difference and its stake. The shares add up along the row to the difference, and down each column to the sheet's cause in öre.
+- **Whole kronor.** The sheet's tables have the same rows, with the same logs in the same order, and their money reads back as whole kronor. Each party's price, and each amount in the disagreements and the remeasuring table, is the nearest krona. The causes and the difference are less than a krona from the exact ones, and add up as printed. No cause changes sign, and one that's zero stays zero. With one list, the causes are their nearest kronor whenever those add up to the printed difference. With two, that holds for the rules' four and the lists' five separately, each against its own part of the difference, and not for the nine together. For a load of up to 20 million logs, the rules' causes are the same as without the seller's list. Which causes move when the nearest don't add up, and that as few as possible do, is only tested.
+- **The whole run.** What's printed is worked out from the logs, rules and prices that were read, with the errors that were given. If a file is refused, no report is printed and the exit code is 1. A load of up to 20 million logs is never too large to add up.
+- **Crashes.** Pricing the logs, working out the exact causes, marking logs and finding disagreements never crash. That isn't proved of reading, rounding the causes or printing, so what's said of those holds for the runs that don't crash.
 
 Only tested, by worked examples, by generated files that are read back, and against a separate model in exact fractions (test/model.py):
 
 - Reading the command line and opening the right files, and finding a file's encoding, separator, columns and cells.
-- That stray quotes, such as ditto marks, don't hide a row from the CSV library.
+- That a file is refused if stray quotes, such as ditto marks, hide a row. If the hidden row also lacks a cell or has a mistyped figure, it can be lost with no warning (see REVIEWS.md).
+- Which ids count as the same, within a list and between the two lists.
 - That valid rules and prices are accepted, that a number such as 1.500 is refused, and the messages for mistakes.
 - Laying out the tables and quoting the CSV, and marking the ids that a spreadsheet would change.
 - The sheet's table of rules, its sentences and its "Would change" column, and the classes, lengths, volumes and rates in `--csv`.
