@@ -49,3 +49,58 @@ One gap that's already settled is still there: `A,259,192,221,,` has a stake of 
 - Files: one pasted twice, cut short, behind a link or a pipe, the same one as both lists, two lists in different encodings and separators, notes of several lines, and `--csv` fed back in. Also a closed output, a full disk and wrong command lines.
 - Ids that look like numbers, dates, formulas or headings, or have control or wide characters. `--csv` puts no ' before `100 kr`, `5 AM` or `SANT`. What a spreadsheet makes of those wasn't tried.
 - A million logs took 3 s, and 9 s with a second list. 100,000 logs with both errors at 5000 took 1.4 s.
+
+## 2027-01-07, second review, at fbff6b9
+
+The code is as it was for the review above, whose bug is still there. This one looked elsewhere, and found two more ways in which ditto marks (") get a file misread. Both take a file that's typed by hand, and a cure for the bug above may well miss them. Nothing was found in the prices, the causes, the two lists or whole kronor. The runs use the files in example/, with `--length-error 1 --diameter-error 2`.
+
+### Bug 1: ditto marks for a rate turn a diameter into the rate
+
+It takes a price list with tabs, shown here as →, in which two rows say "the same as above":
+
+```text
+from_mm→kr_per_m3
+180→900
+240→1400
+300→"
+400→"
+```
+
+- **Right answer:** exit code 1 and no sheet, by rule 7 in NOTES.md. The same list is refused with commas, semicolons or bars, and so is one with a single ditto mark.
+- **What it did:** exit code 0, with every class from 300 mm paid at **400 kr/m³**, which is the next row's diameter. The buyer's price is 71.52 kr below the seller's, where the intended rate of 1400 gives 675.52. CRLF line endings, or a note column that's empty on those rows, do the same.
+
+Unlike in the bug above, the marks are in a column that's read, and the rows have no other mistake. README.md's warning doesn't cover it.
+
+### Bug 2: ditto marks hide a correct row after a lone carriage return
+
+This one is unlikely, since it takes mixed line endings. L2's line ends in a CR alone, shown as ␍, and the others in LF:
+
+```text
+id,length_cm,top_mm,butt_mm,defect_cm,defect_mm,note
+L1,428,317,365,,,oak
+L2,352,266,301,,,"␍L5,402,412,468,,,"
+```
+
+- **Right answer:** exit code 1, by rule 7. The file is refused with words in place of the ditto marks, and with an LF in place of the CR.
+- **What it did:** exit code 0, and a sheet "for 2 logs" that leaves out L5.
+
+### For the owner to decide
+
+The five questions above are still open. These are new:
+
+6. **Should the sheet show the price list that it used?** It shows the rules but no rate, so only `--csv` gives away bug 1, the first review's lost price, or the next two cases.
+7. **Should a price that no class is paid at get a warning?** With `30,2200` typed for `300,2200`, that row is never used, and the seller's price goes from 3580.06 to 2448.86. A shared list may fairly have such rows, so the program can't be sure.
+8. **Should a note that's only digits get a warning?** Under the header `from_mm,kr_per_m3,note`, the row `300,2,200` has a rate of 2 and a note of 200. The sheet then says that the buyer's price is 168.87 kr *above* the seller's. It's valid CSV, and it's refused if there's no note column.
+9. **Should a no-break space separate class limits?** `180 190` with one is refused, by a message that looks wrong: each limit "must be a whole number from 0 to 5000, but is "180 190"". Such a space is accepted around a figure and inside an id. A Swedish spreadsheet may put one there, if it takes the cell for the number 180,190, but none was at hand to try.
+
+Also, `--help` into a full disk exits with 101, where README.md says 3 for output that can't be written. That harms nobody.
+
+### What was tried
+
+- Ditto marks in every pair of cells below the headers of the logs and the rules, and in every one to four cells of the prices, under all four separators and in several orders of columns. Of those 37,284 files, 35 were accepted, and all of them were price lists with tabs.
+- 20,000 files with up to three random changes each. None crashed, and each refusal was one line, with exit code 1 and no sheet.
+- The messages for UTF-16, a title row, `sep=,`, a stray Ctrl-Z, NULs, escape codes and a binary file, and a line number after blank lines and a note of several lines. Also odd numbers and values on the command line, a file name that isn't UTF-8, and 200 runs on a file that kept being replaced.
+- `--csv` for two lists under each separator but the comma, the largest and smallest logs at the highest rate, 100% bark, a price that starts inside a class, and equal classes that are written differently.
+- Large shapes: 5001 class limits and prices for 100,000 logs took 2.8 s. 16,384 columns, a million empty rows and an 8 MB note each took under a second. `--csv` for two lists of a million logs took 5 s and 0.9 GB.
+
+Opening `--csv` in a real spreadsheet still hasn't been tried.
