@@ -23,7 +23,20 @@ pub fn read_logs(bytes: [u8]) -> LogList {
   }
 
   claim if succeeds { are_distinct(result.ids) }
-  claim if tables.read(bytes, log_columns) returns file and are_valid_logs(file.rows) { succeeds }
+
+  // If there's no other mistake, a list is refused just when it has a row of totals, at that row.
+  claim if tables.read(bytes, log_columns) returns file and are_valid_logs(file.rows) {
+    if fails Problem(problem) {
+      any at, row in file.rows { is_total(file.rows, at) and problem.line == row.line }
+    } else {
+      succeeds
+    }
+  }
+
+  claim if succeeds {
+    tables.read(bytes, log_columns) returns file
+      and every at in 0..file.rows.size { not is_total(file.rows, at) }
+  }
 
   list_of(tables.read(bytes, log_columns))
 }
@@ -64,6 +77,20 @@ spec fn have_own_ids(rows: [tables.Row]) -> Bool {
 
 spec fn are_valid_logs(rows: [tables.Row]) -> Bool {
   have_own_ids(rows) and every row in rows { describes_a_log(row) }
+}
+
+// Whether the row at this position is the total of two or more others.
+spec fn is_total(rows: [tables.Row], at: Int) -> Bool {
+  rows.size >= 3
+    and is_sum_of_others(rows, at, "length_cm")
+    and is_sum_of_others(rows, at, "top_mm")
+    and is_sum_of_others(rows, at, "butt_mm")
+}
+
+spec fn is_sum_of_others(rows: [tables.Row], at: Int, column: Str) -> Bool {
+  0 <= at < rows.size
+    and rows[at].number(column)
+      == (rows[..at] + rows[at + 1..]).sum(row => row.number(column) else 0)
 }
 
 fn list_of(file: tables.Table) -> LogList {

@@ -111,6 +111,45 @@ test "a spreadsheet's rows read back, whatever their notes say" (rows: List<Save
   expect read_logs(out.take_text()) == expected
 }
 
+// So that a dozen add up to a size that a log could have.
+type SmallSize = Int where 2 <= it <= 400
+data SmallLog { length: SmallSize, top: SmallSize, butt: SmallSize } where top + 2 <= butt
+type FewLogs = List<SmallLog> where 1 <= it.size <= 12
+
+test "a total is refused wherever it stands, and a row that's one off isn't" (
+  others: FewLogs,
+  position: u8,
+  has_defects: Bool,
+) {
+  off = each((0, 0, 0), (1, 0, 0), (-1, 0, 0), (0, 1, 0), (0, -1, 0), (0, 0, 1), (0, 0, -1))
+  length = others.sum(log => log.length) + off.0
+  top = others.sum(log => log.top) + off.1
+  butt = others.sum(log => log.butt) + off.2
+
+  var rows = others.map(log => "{log.length},{log.top},{log.butt},,")
+  at = Int(position) % (rows.size + 1)
+  rows.insert(at, "{length},{top},{butt},{if has_defects { "1,1" } else { "," }}")
+  var text = ""
+  for number, row in rows { text.add("L{number},{row}\n") }
+
+  if others.size >= 2 and off == (0, 0, 0) {
+    expect logs_problem(text).starts_with("{at + 2}: L{at} looks like a row of totals")
+  } else {
+    expect logs_problem(text) == "accepted"
+  }
+}
+
+test "any other mistake in a list comes before its row of totals" {
+  summed = "Sum,600,400,500,,\nA,300,200,250,,\n"
+  expect logs_problem(summed + "A,300,200,250,,") == "4: log A is already on line 3"
+  expect logs_problem(summed + "B,300,200,250,301,").starts_with("4: defect_cm must be ")
+  expect logs_problem(summed + "B,300,200,250,").starts_with("4: a row has a different number ")
+  expect logs_problem("A,300,200,250,,\nB,300,200,250,,\n,600,400,500,,")
+    .starts_with("4: id must be ")
+  expect logs_problem("A,3000,200,250,,\nB,3000,200,250,,\nSum,6000,400,500,,")
+    .starts_with("4: length_cm must be ")
+}
+
 test "a log that can't be right is refused" {
   expect logs_problem("") == "0: there are no logs"
   expect logs_problem(",428,317,365,,") == "2: id must be a name or a number, but is empty"
