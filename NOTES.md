@@ -18,6 +18,7 @@
 10. With `--whole-kronor`, each party's price on the sheet is its exact price, to the nearest krona.
 11. No amount on the sheet is a krona or more from the exact one.
 12. The sheet lists the same logs, in the same order, with `--whole-kronor` as without it.
+13. In a list of three or more rows, a row that is the total of the others is never priced.
 
 ## Other rules that a user would notice
 
@@ -34,7 +35,7 @@
 - A log whose class or payable length is in doubt is listed even if no money is at stake, and comes last.
 - `--csv` uses the separator of the buyer's logs, with decimal commas if that's a semicolon. It gives a class by its bottom, leaves the stake empty for a log that isn't marked, and puts a ' before an id that a spreadsheet would change or run, such as 007. If an id could pass for a date in Swedish or English, such as MAR12, every id in that load that mixes letters and digits gets one.
 - The sheet replaces control characters in an id, and `--csv` passes them through.
-- The file of `--seller-logs` is checked after the other three, and refused for the same mistakes as the buyer's logs. Lists with no id in common are refused too.
+- The file of `--seller-logs` is checked after the other three, and refused for the same mistakes as the buyer's logs. Lists with no id in common are refused too, once each has passed by itself, so a row of totals is reported before that.
 - Logs are matched by id. The load is the buyer's logs in their order, then those that only the seller lists, in theirs. Counts and ties go by the load, and a shared id is printed as the buyer typed it.
 - The lists' five swaps always come first, in one order, and each is shown even if it's zero. If a defect is larger than its log partway through them, the log has no volume or value at that step.
 - The measuring error explains a length or a diameter that differs by up to twice the error. It never explains a missing log, or a defect that differs. A disagreement is shown even if its amount is 0.00.

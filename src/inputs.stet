@@ -8,6 +8,8 @@ import ./scaling {
 }
 import ./tables { Cell, Problem }
 
+part lemmas/inputs
+
 // One file's logs. Each log's id is at the log's position.
 pub data LogList { ids: List<Text>, logs: List<Log>, separator: csv.Separator }
   where ids.size == logs.size
@@ -38,7 +40,10 @@ pub fn read_logs(bytes: [u8]) -> LogList {
       and every at in 0..file.rows.size { not is_total(file.rows, at) }
   }
 
-  list_of(tables.read(bytes, log_columns))
+  file = tables.read(bytes, log_columns)
+  list = list_of(file)
+  refuse_total(list, file.rows)
+  list
 }
 
 // Whether each row has become exactly one log, with that row's id and figures.
@@ -122,6 +127,32 @@ fn list_of(file: tables.Table) -> LogList {
   }
 
   LogList { ids, logs, separator: file.separator }
+}
+
+// A row that equals the sum of the others is half the sum of them all.
+fn refuse_total(list: LogList, rows: [tables.Row]) {
+  proved require list.is_from(rows)
+  claim if fails Problem(problem) {
+    any at, row in rows { is_total(rows, at) and problem.line == row.line }
+  } else {
+    every at in 0..rows.size { not is_total(rows, at) }
+  }
+
+  if rows.size < 3 { return }
+  lengths = list.logs.sum(log => log.length)
+  tops = list.logs.sum(log => log.top)
+  butts = list.logs.sum(log => log.butt)
+  for at, log in list.logs {
+    invariant every i in 0..at { not is_total(rows, i) }
+
+    proof a_total_is_half_of_each_sum(list, rows, at)
+    if 2 * log.length == lengths and 2 * log.top == tops and 2 * log.butt == butts {
+      fail Problem {
+        line: rows[at].line,
+        message: "{list.ids[at]} looks like a row of totals, since its length, top and butt are the sums of the other rows'",
+      }
+    }
+  }
 }
 
 // Whether the log has the row's figures. An empty defect is 0.

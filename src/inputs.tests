@@ -84,6 +84,11 @@ fn could_hold_a_row(note: Str) -> Bool {
     and max(note.count(","), note.count(";")) >= 6
 }
 
+fn has_total(logs: [Log]) -> Bool {
+  sums = (logs.sum(log => log.length), logs.sum(log => log.top), logs.sum(log => log.butt))
+  logs.size >= 3 and logs.any(log => (2 * log.length, 2 * log.top, 2 * log.butt) == sums)
+}
+
 data SavedRow { log: Log, note: Text, has_gap_above: Bool } where not could_hold_a_row(note)
 
 test "a spreadsheet's rows read back, whatever their notes say" (rows: List<SavedRow>) {
@@ -108,7 +113,8 @@ test "a spreadsheet's rows read back, whatever their notes say" (rows: List<Save
     expected = LogList { ids: expected.ids + ["å{at}"], logs: expected.logs + [log], separator }
   }
 
-  expect read_logs(out.take_text()) == expected
+  list: LogList? = read_logs(out.take_text()) catch Problem(_) { none }
+  expect list == if has_total(expected.logs) { none } else { expected }
 }
 
 // So that a dozen add up to a size that a log could have.

@@ -21,6 +21,7 @@ RULES = {
     "shape": ["shape"],
 }
 LIST_SWAPS = ["only_seller", "only_buyer", "measured_length", "measured_diameter", "defects"]
+SIZES = ["length_cm", "top_mm", "butt_mm"]
 
 
 def rounded(number, places):
@@ -134,6 +135,11 @@ def check_whole_kronor(sheet, whole_sheet, prices, seed):
     assert re.sub(" +", " ", whole_sheet) == re.sub(" +", " ", expected), seed
 
 
+def is_total(log, logs):
+    others = [other for other in logs if other is not log]
+    return len(logs) >= 3 and all(log[key] == sum(other[key] for other in others) for key in SIZES)
+
+
 def random_rules(rng):
     limits = [rng.choice([0, 140, 180, 185])]
     for _ in range(rng.randint(1, 4)):
@@ -181,15 +187,27 @@ def random_sellers_logs(rng, logs, errors):
     return rng.sample(sellers, len(sellers))
 
 
+def with_sums(rng, logs):
+    """Adds a row that has the logs' sums, or is 1 off in one of them."""
+    sums = {**random_log(rng, 99), **{key: sum(log[key] for log in logs) for key in SIZES}}
+    key, change = rng.choice([("length_cm", 0), ("length_cm", 0), ("length_cm", 1), ("top_mm", -1), ("butt_mm", 1)])
+    sums[key] += change
+    sums["defect_cm"] = sums["defect_mm"] = rng.choice([0, 10])
+    at = rng.randint(0, len(logs))
+    return logs[:at] + [sums] + logs[at:]
+
+
 def write(name, rows):
     with open(name, "w", newline="") as file:
         csv.writer(file).writerows(rows)
 
 
-def check(seed, has_two_lists):
+def check(seed, has_two_lists, has_sums=False):
     rng = random.Random(seed)
     seller, buyer = random_rules(rng), random_rules(rng)
     logs = [random_log(rng, number) for number in range(rng.randint(1, 20))]
+    if has_sums:
+        logs = with_sums(rng, logs[: rng.randint(1, 7)])  # The sums of seven stay below 5000.
     prices = {start: f"{rng.randint(0, 4000)}.{rng.randint(0, 99):02}" for start in (300, 0, 195, 240)}
     order = rng.sample(list(RULES), 4)
     errors = rng.choice([0, 1, 2, 12]), rng.choice([0, 1, 3, 12])
@@ -204,6 +222,14 @@ def check(seed, has_two_lists):
         sellers_logs = random_sellers_logs(rng, logs, errors)
         write("mill.csv", [logs[0].keys()] + [log.values() for log in sellers_logs])
         command += ["--seller-logs", "mill.csv"]
+    for name, listed in ("logs.csv", logs), ("mill.csv", sellers_logs):
+        for line, log in enumerate(listed, 2):
+            if is_total(log, listed):
+                run = subprocess.run(command, capture_output=True, encoding="utf-8")
+                assert (run.returncode, run.stdout) == (1, ""), seed
+                assert f"{name}, line {line}: {log['id']} looks like a row of totals" in run.stderr, seed
+                return
+
     sheet = subprocess.check_output(command, encoding="utf-8")
     rows = list(csv.DictReader(io.StringIO(subprocess.check_output(command + ["--csv"], encoding="utf-8-sig"))))
 
@@ -261,3 +287,5 @@ def check(seed, has_two_lists):
 
 for seed in range(400):
     check(seed, has_two_lists=seed >= 200)
+for seed in range(400, 460):
+    check(seed, has_two_lists=False, has_sums=True)
