@@ -747,3 +747,70 @@ test "two equal logs aren't a total, nor is a row that's 1 mm from one" with sce
     expect run_command(two_lists) == sheet_for("3 logs", ending)
   })
 }
+
+// The refusal of a cell that has a line break and this separator.
+fn joined(place: Str, separator: Str) -> CommandResult {
+  refusal(
+    "{place}: a cell holds both a line break and a {separator}. "
+      + `If stray quotes ("), such as ditto marks, have joined several rows, remove them. `
+      + "If it's a note of several lines, put it on one line or take out each {separator}"
+  )
+}
+
+test "ditto marks don't turn a diameter into a rate" with scenarios {
+  with_logs(six_logs, () => {
+    prices = "from_mm\tkr_per_m3\n180\t900\n240\t1400\n300\t\"\n400\t\"\n"
+    write_file("prices.csv", prices.replace("\n", each("\n", "\r\n")))
+    expect run_command(with_errors) == joined("prices.csv, line 4", "tab")
+  })
+}
+
+const header_with_note = "id,length_cm,top_mm,butt_mm,defect_cm,defect_mm,note\n"
+
+test "ditto marks don't hide a mistyped price" with scenarios {
+  with_logs(six_logs, () => {
+    write_file("prices.csv", "from_mm,kr_per_m3,note\n180,900,oak\n240,1400,\"\n300,SEK 2200,\"\n")
+    expect run_command(with_errors) == joined("prices.csv, line 3", "comma")
+  })
+}
+
+test "ditto marks don't hide a log that lacks a comma" with scenarios {
+  with_logs(six_logs, () => {
+    rows = "L1,428,317,365,,,oak\nL2,352,266,301,,,\"\nL5,402,412,468,,\"\n"
+    write_file("mill.csv", header_with_note + rows)
+    expect run_command(two_lists) == joined("mill.csv, line 3", "comma")
+  })
+}
+
+test "ditto marks don't hide a log after a lone carriage return" with scenarios {
+  with_logs(six_logs, () => {
+    rows = "L1,428,317,365,,,oak\nL2,352,266,301,,,\"\rL5,402,412,468,,,\"\n"
+    write_file("logs.csv", header_with_note + rows)
+    expect run_command(with_errors) == joined("logs.csv, line 3", "comma")
+  })
+}
+
+test "a note may have several lines, or the file's separator" with scenarios {
+  with_logs("", () => {
+    rows = "L1;428;317;365;;;\"kvist, stor\r\nröta, 30 cm, 2 st\"\n"
+      + "L2;352;266;301;;;\"ek; 12\"\" spricka\"\nL5;402;412;468;;;\n"
+    write_file("logs.csv", header_with_note.replace(",", ";") + rows)
+    ending = """
+      Swapping in the buyer's rules, one at a time       m³       kr
+      By the seller's rules                          1.0990  2260.12
+        Bark deduction                              -0.0486  -368.60
+        Diameter classes                            -0.0247   -39.54
+        Length rounding                             -0.0420   -80.08
+        Shape                                       -0.1640  -288.64
+      By the buyer's rules                           0.8197  1483.26
+      Difference                                    -0.2793  -776.86
+
+      The buyer's price is 776.86 kr below the seller's.
+
+      Worth remeasuring, given a measuring error of ±1 cm and ±2 mm: 1 of 3, largest stake first
+      Log  Measured    If it were  Party  Would change                   kr
+      L1   top 317 mm  319 mm      buyer  class 280-299 to 300-319  +277.12
+      """
+    expect run_command(with_errors) == sheet_for("3 logs", ending)
+  })
+}
