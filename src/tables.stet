@@ -16,9 +16,11 @@ pub fn read(bytes: [u8], columns: [Str]) -> Table {
     read_rows.calls.size == 1 and last read_rows returned rows and identical(result.rows, rows)
   }
 
+  claim if succeeds { last read_text returned file and identical(result, file) }
+
   // Excel on a Swedish computer doesn't save as UTF-8 unless it's asked to.
   text = if bytes.utf8() is some(utf8) { Text(utf8) } else { from_windows_1252(bytes) }
-  read_text(text, columns) catch csv.ParseError(e) {
+  read_text(text, separator_of(text, columns), columns) catch csv.ParseError(e) {
     fail Problem { line: e.line, message: "{e.kind.message()}" }
   }
 }
@@ -43,8 +45,22 @@ fn from_windows_1252(bytes: [u8]) -> Text {
 // The columns' names are trimmed, and in lower case.
 data Header { names: List<Text>, separator: csv.Separator }
 
-fn read_text(text: Str, columns: [Str]) -> Table {
-  separator = separator_of(text, columns)
+// A row that's swallowed by quotes leaves a line break and a separator in the cell that took it in.
+spec fn could_hide_a_row(cell: Str, separator: csv.Separator) -> Bool {
+  (any byte in cell.bytes { byte == '\n' or byte == '\r' })
+    and any byte in cell.bytes { byte == separator }
+}
+
+fn read_text(text: Str, separator: csv.Separator, columns: [Str]) -> Table {
+  // A table has been read to its end, and reading never goes on past a cell that could hide a row.
+  claim if succeeds {
+    last csv.Reader.next returned false and result.separator == separator
+  }
+
+  claim before csv.Reader.next(current) {
+    every cell in current.row { not could_hide_a_row(cell, separator) }
+  }
+
   var reader = csv.reader(text, separator)
   names = read_header(edit reader)
   for column in columns {

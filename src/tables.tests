@@ -105,6 +105,61 @@ test "each typed row is read, or the file is refused" (heading: Note, notes: Lis
   expect file.rows.map(row => "{row.cell("a").text}/{row.cell("b").text}") == expected
 }
 
+table Piece | text: Str {
+  word      | "rot"
+  figure    | "300"
+  space     | " "
+  quote     | "\"\""
+  lf        | "\n"
+  cr        | "\r"
+  comma     | ","
+  semicolon | ";"
+  tab       | "\t"
+  bar       | "|"
+}
+
+fn outcome(text: Str) -> Text {
+  _ = cells(text) catch Problem(problem) { return "{problem.line else 0}: {problem.message}" }
+  "accepted"
+}
+
+type Pieces = List<Piece> where it.size <= 6
+
+// Files in which the cell that's tried goes between the quotes.
+const places: [Str] = [
+  "a,b,\"\"\n1,2,x\n",
+  "\"\",a,b\nx,1,2\n",
+  "a,b,note\n1,2,\"\"\n3,4,x\n",
+  "a,b,note\n1,2,x\n3,4,\"\"",
+  "a,b\r\n\r\n\"\",2\r\n",
+  "a,b\n1,\"\"\n",
+  "a,b\n1,2\n\"\",\n",
+]
+
+test "a file is refused if, and only if, a cell has a line break and its separator" (
+  pieces: Pieces,
+) {
+  separator = each(",", ";", "\t", "|")
+  (before, some(after)) =
+    each(places).replace(",", separator).cut_text("\"\"") else panic("each place has quotes")
+  quoted = pieces.map(piece => piece.text).join("")
+  text = "{before}\"{quoted}\"{after}"
+
+  if (pieces.has(:lf) or pieces.has(:cr)) and quoted.contains(separator) {
+    expect outcome(text)
+      .starts_with("{before.count("\n") + 1}: a cell holds both a line break and a ")
+  } else {
+    expect outcome(text) == "accepted"
+  }
+}
+
+test "an empty row can't hold a line break and the separator either, even above the header" {
+  blank = each("\"\t\n\"", "\"\r\t\"")
+  expect cells("\n{blank}\na\tb\n1\t2\n") fails Problem { line: 2, .. }
+  expect cells("a\tb\n1\t2\n{blank}\n") fails Problem { line: 3, .. }
+  expect cells("{blank}\na|b\n1|2\n{blank}\n").size == 1
+}
+
 test "a missing column or a ragged row is a problem" {
   expect cells("a,c\n1,2\n") fails Problem {
     line: none,
