@@ -19,6 +19,7 @@
 11. No amount on the sheet is a krona or more from the exact one.
 12. The sheet lists the same logs, in the same order, with `--whole-kronor` as without it.
 13. In a list of three or more rows, a row that is the total of the others is never priced.
+14. Stray quotes never swallow a row: nothing is priced if any cell holds both a line break and its file's separator.
 
 ## Other rules that a user would notice
 
@@ -27,7 +28,7 @@
 - Measurements are whole numbers from 1 to 5000 cm or mm, and a rate is at most 1,000,000 kr/m³. Bark and rates have at most two decimals, so that 1.500 is never taken for 1.5.
 - These are refused: a file with no logs, a repeated id, a top thicker than its butt, a defect larger than its log, a missing, unknown or repeated rule, two prices for one diameter, and a class with no price. The first mistake is reported, and nothing is priced.
 - Two ids are the same if they differ only in invisible characters, in the kind or number of spaces in a gap, or in whether a letter such as Å is one character or two. So L1 and l1 are two logs, as are 7 and 07. An id is printed as it was typed.
-- A quoted cell may have several lines, but if it takes in another line that looks like a row, with as many cells as the header and two figures, the file is refused. Two ditto marks (") do that.
+- A cell that holds both a line break and the separator is reported ahead of any other mistake in its row, such as a missing column or cell, unless the row isn't valid CSV. It's refused even if the row is otherwise empty.
 - A file's separator is the comma, semicolon, tab or bar under which its header has the required columns. Each of those must be there once, but other columns may share a name. Empty rows are skipped, whatever their width, and above the header too.
 - A file that isn't UTF-8 is read as Windows-1252, which is what a Swedish Excel saves.
 - For remeasuring, either party's class or payable length counts. The measuring error is tried on the length and the top diameter, and not on the butt or a defect.

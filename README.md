@@ -101,6 +101,8 @@ The buyer's price is 1159 kr below the seller's.
 
 All of them are CSV, with commas or semicolons, and decimal points or decimal commas. Start from the ones in example/. A file must have one encoding throughout, UTF-8 or Windows-1252, since a mix garbles its ids with no warning. UTF-16 files are refused, and so are CR-only files, whose lines end in a carriage return alone.
 
+**Quotes.** No cell may hold both a line break (LF or CR) and its file's separator, since two stray quotes, such as ditto marks ("), make one such cell of all that's between them. That goes for every file, and for the header and ignored columns too. The file is refused with exit code 1, at the line where that row starts. This refuses some honest notes, so put those on one line or take the separator out of them. A note of several lines without the separator is read, and so is a quoted note of one line with it. Stray quotes that have no separator between them aren't recognised.
+
 **Logs** have an `id`, a `length_cm`, and the diameters over bark at the small and large ends, `top_mm` and `butt_mm`. `defect_cm` and `defect_mm` are what defects take off the length and the diameter, and may be empty. Other columns are ignored.
 
 A **row of totals** is refused with exit code 1, in your list or the seller's. In a list of three or more rows, that's a row whose length, top and butt each equal the sum of all the other rows', whatever its id, place and defects. Any other mistake in that list is reported first, such as a sum above 5000. Subtotals and averages aren't recognised, and are priced as logs. So is a total that's off by one, or that has only one log to add up.
@@ -122,6 +124,7 @@ A **row of totals** is refused with exit code 1, in your list or the seller's. I
 The proofs start at the rows and cells that the CSV library reads, and stop at the cells that are handed over to be printed. Within those bounds, these are proved for all files, logs, rules and orders:
 
 - **Reading.** Each row that's read from a list of logs, unless it's empty, becomes exactly one log, with that row's id and figures. Rows are accepted as logs if, and only if, there's at least one, each has an id of its own, each has figures that a log could have, and none is a row of totals. If a row of totals is the only mistake, the refusal has its line. If the rules and prices are accepted, each party's rules are those in its own column, and the price list has just the file's prices.
+- **Quotes.** A file is only accepted if it has been read to its end, and no cell that was read holds both a line break and the separator that was chosen for the file. That covers the header, empty rows and ignored columns.
 - **Matching.** The load is the buyer's logs in their order and spelling, then those that only the seller lists, in theirs. Each has both lists' figures for its id, and no log of either list is lost or counted twice. Two valid lists are refused if, and only if, they have no id in common.
 - **A log's price.** Bark, volume and price are worked out as described above, with π to 15 decimals. A log's class is the one of the party's classes that its diameter falls in. A payable length is the longest that the rule allows, and never more than the log's. The price rows are in rising order, and a class gets the one that starts nearest to its bottom, at or below it. No log has a negative price, and one with no class or no payable length costs nothing.
 - **The causes.** Each party's total is the sum of its own list's values under its own rules. Each rule is listed once, in the order asked for, and its cause is what its own swap changes. The causes add up exactly to the difference, in kronor and in m³, and a rule that's written the same for both causes nothing.
@@ -136,7 +139,7 @@ The proofs start at the rows and cells that the CSV library reads, and stop at t
 Only tested, by worked examples, by generated files that are read back, and against a separate model in exact fractions (test/model.py):
 
 - Reading the command line and opening the right files, and finding a file's encoding, separator, columns and cells.
-- That a file is refused if stray quotes, such as ditto marks, hide a row. If the hidden row also lacks a cell or has a mistyped figure, it can be lost with no warning (see REVIEWS.md).
+- That stray quotes which swallow a row leave a line break and the separator in one cell, and that other notes are read.
 - Which ids count as the same, within a list and between the two lists.
 - That valid rules and prices are accepted, that a number such as 1.500 is refused, the messages for mistakes, and which mistake is reported first.
 - Laying out the tables and quoting the CSV, and marking the ids that a spreadsheet would change.

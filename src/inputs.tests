@@ -77,21 +77,16 @@ fn possible(log: Log) -> Log {
   }
 }
 
-// Such a note can be the very bytes of two rows with ditto marks, which are refused.
-fn could_hold_a_row(note: Str) -> Bool {
-  note.has('\n')
-    and note.bytes.any(byte => byte.is_digit())
-    and max(note.count(","), note.count(";")) >= 6
-}
-
 fn has_total(logs: [Log]) -> Bool {
   sums = (logs.sum(log => log.length), logs.sum(log => log.top), logs.sum(log => log.butt))
   logs.size >= 3 and logs.any(log => (2 * log.length, 2 * log.top, 2 * log.butt) == sums)
 }
 
-data SavedRow { log: Log, note: Text, has_gap_above: Bool } where not could_hold_a_row(note)
+data SavedRow { log: Log, note: Text, has_gap_above: Bool }
 
-test "a spreadsheet's rows read back, whatever their notes say" (rows: List<SavedRow>) {
+test "a spreadsheet's rows read back, unless one is a total or a note could hide a row" (
+  rows: List<SavedRow>,
+) {
   separator: csv.Separator = each(',', ';')
   var out = csv.Writer.for_programs(separator)
   out.write_row(["Butt_mm", "note", "defect_mm", "ID", "top_mm", "defect_cm", "length_cm"])
@@ -114,7 +109,9 @@ test "a spreadsheet's rows read back, whatever their notes say" (rows: List<Save
   }
 
   list: LogList? = read_logs(out.take_text()) catch Problem(_) { none }
-  expect list == if has_total(expected.logs) { none } else { expected }
+  could_hide_a_row =
+    rows.any(row => row.note.has(separator) and (row.note.has('\n') or row.note.has('\r')))
+  expect list == if could_hide_a_row or has_total(expected.logs) { none } else { expected }
 }
 
 // So that a dozen add up to a size that a log could have.

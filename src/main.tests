@@ -23,6 +23,15 @@ fn refusal(message: Str) -> CommandResult {
   CommandResult { exit_code: 1, stderr: "logdispute: {message}\n" }
 }
 
+// The refusal of a cell that has a line break and this separator.
+fn joined(place: Str, separator: Str) -> CommandResult {
+  refusal(
+    "{place}: a cell holds both a line break and a {separator}. "
+      + `If stray quotes ("), such as ditto marks, have joined several rows, remove them. `
+      + "If it's a note of several lines, put it on one line or take out each {separator}"
+  )
+}
+
 test "the example's sheet" with scenarios {
   with_one_log(() => {
     write_file("logs.csv", example_logs)
@@ -75,9 +84,8 @@ test "a mistake is reported with its file and line, and no sheet is printed" wit
 
 test "ditto marks don't make a log or a price vanish" with scenarios {
   with_one_log(() => {
-    message = `a quote mark (") joins several rows into one, so remove it`
     write_file("prices.csv", "from_mm,kr_per_m3,note\n0,900,oak\n240,1400,\"\n300,2200,\"\n")
-    expect run_command(exactly) == refusal("prices.csv, line 3: {message}")
+    expect run_command(exactly) == joined("prices.csv, line 3", "comma")
 
     write_file(
       "logs.csv",
@@ -89,7 +97,7 @@ test "ditto marks don't make a log or a price vanish" with scenarios {
         L4,310,243,270,,,
         """,
     )
-    expect run_command(exactly) == refusal("logs.csv, line 3: {message}")
+    expect run_command(exactly) == joined("logs.csv, line 3", "comma")
   })
 }
 
@@ -746,15 +754,6 @@ test "two equal logs aren't a total, nor is a row that's 1 mm from one" with sce
       """
     expect run_command(two_lists) == sheet_for("3 logs", ending)
   })
-}
-
-// The refusal of a cell that has a line break and this separator.
-fn joined(place: Str, separator: Str) -> CommandResult {
-  refusal(
-    "{place}: a cell holds both a line break and a {separator}. "
-      + `If stray quotes ("), such as ditto marks, have joined several rows, remove them. `
-      + "If it's a note of several lines, put it on one line or take out each {separator}"
-  )
 }
 
 test "ditto marks don't turn a diameter into a rate" with scenarios {

@@ -62,7 +62,7 @@ fn read_text(text: Str, separator: csv.Separator, columns: [Str]) -> Table {
   }
 
   var reader = csv.reader(text, separator)
-  names = read_header(edit reader)
+  names = read_header(edit reader, current => refuse_joined_rows(current, separator))
   for column in columns {
     match names.count(name => name == column) {
       0 => fail Problem { message: "the first row has no column named {column}" }
@@ -71,7 +71,6 @@ fn read_text(text: Str, separator: csv.Separator, columns: [Str]) -> Table {
     }
   }
 
-  if rows_spanned(reader.row, separator) > 0 { fail joined_rows(reader.line) }
   Table { rows: read_rows(edit reader, Header { names, separator }, columns), separator }
 }
 
@@ -82,7 +81,7 @@ const separators: [csv.Separator] = [',', ';', '\t', '|']
 fn separator_of(text: Str, columns: [Str]) -> csv.Separator {
   for separator in separators {
     var reader = csv.reader(text, separator)
-    names = read_header(edit reader) catch csv.ParseError(_) { continue }
+    names = read_header(edit reader, _ => {}) catch csv.ParseError(_) { continue }
     if columns.all(column => names.any(name => name == column)) { return separator }
   }
 
@@ -90,8 +89,8 @@ fn separator_of(text: Str, columns: [Str]) -> csv.Separator {
 }
 
 // Returns the names in the first row that isn't empty. `csv.named_reader` won't do, since it
-// refuses a repeated name even in columns that we ignore.
-fn read_header(edit reader: csv.Reader) -> List<Text> {
+// refuses a repeated name even in columns that we ignore. Each row that's read goes to `inspect`.
+fn read_header<E>(edit reader: csv.Reader, inspect: fn(csv.Reader) fails E) -> List<Text> {
   proved require reader.row.is_empty()
 
   // Only empty rows are passed over.
@@ -100,6 +99,7 @@ fn read_header(edit reader: csv.Reader) -> List<Text> {
   }
 
   while reader.next() {
+    inspect(reader)
     if not is_empty_row(reader.row) {
       return reader.row.map(name => unicode.trim(name).lower_ascii())
     }
@@ -135,7 +135,10 @@ fn read_rows(edit reader: csv.Reader, header: Header, columns: [Str]) -> List<Ro
 
 // Returns none if the reader's row is empty.
 fn current_row(reader: csv.Reader, header: Header, columns: [Str]) -> Row? {
-  claim (succeeds and result is none) == every cell in reader.row { cell.is_blank() }
+  claim if succeeds {
+    (result is none) == every cell in reader.row { cell.is_blank() }
+  }
+
   claim if succeeds and result is some(row) {
     row.line == reader.line and reader.row.size == header.names.size and every column in columns {
       header.names.find_where(name => name == column) is some(at)
@@ -143,12 +146,12 @@ fn current_row(reader: csv.Reader, header: Header, columns: [Str]) -> Row? {
     }
   }
 
-  claim if reader.row.size == header.names.size and not reader.row.any(cell => cell.has('\n')) {
-    succeeds
-  }
+  claim succeeds
+    == ((every cell in reader.row { not could_hide_a_row(cell, header.separator) })
+      and (reader.row.size == header.names.size or every cell in reader.row { cell.is_blank() }))
 
+  refuse_joined_rows(reader, header.separator)
   if is_empty_row(reader.row) { return none }
-  if rows_spanned(reader.row, header.separator) > 1 { fail joined_rows(reader.line) }
   if reader.row.size != header.names.size {
     fail Problem {
       line: reader.line,
@@ -165,25 +168,29 @@ fn current_row(reader: csv.Reader, header: Header, columns: [Str]) -> Row? {
   Row { line: reader.line, cells }
 }
 
-// To CSV, all that's between two stray quotes, such as ditto marks, is one cell. To tell that from
-// a note of several lines, this counts the lines that have a whole row's cells and two figures.
-// It returns 0 if there's only one line.
-fn rows_spanned(cells: [Text], separator: csv.Separator) -> Int {
-  if not cells.any(cell => cell.has('\n')) { return 0 }
-  typed = cells.join("{Char(separator)}")
-  typed.lines().count(line => {
-    parts = line.split(separator).list()
-    parts.size >= cells.size and parts.count(part => is_figure(part)) >= 2
-  })
+// To CSV, all that's between two stray quotes, such as ditto marks, is one cell. A note of several
+// lines can be the very same bytes, so the message speaks of both.
+fn refuse_joined_rows(reader: csv.Reader, separator: csv.Separator) {
+  claim fails == any cell in reader.row { could_hide_a_row(cell, separator) }
+  claim if fails Problem(problem) { problem.line == reader.line }
+
+  if reader.row.any(cell => cell.has(separator) and (cell.has('\n') or cell.has('\r'))) {
+    name = separator_name(separator)
+    fail Problem {
+      line: reader.line,
+      message: "a cell holds both a line break and a {name}. "
+        + `If stray quotes ("), such as ditto marks, have joined several rows, remove them. `
+        + "If it's a note of several lines, put it on one line or take out each {name}",
+    }
+  }
 }
 
-// A mistyped one, such as 2 200, counts too.
-fn is_figure(cell: Str) -> Bool {
-  unicode.trim(cell).get(0) is some(first) and first.is_digit()
-}
-
-fn joined_rows(line: Int) -> Problem {
-  Problem { line, message: `a quote mark (") joins several rows into one, so remove it` }
+table separator_name(separator: csv.Separator) -> Str {
+  ','  => "comma"
+  ';'  => "semicolon"
+  '\t' => "tab"
+  '|'  => "bar"
+  else => "separator"
 }
 
 // A cell's text, with what's needed to point at it.

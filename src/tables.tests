@@ -66,9 +66,17 @@ test "the header decides the separator, whatever a note of several lines holds" 
   expect cells("a;c\n1;2\n") fails Problem { message: "the first row has no column named b", .. }
 }
 
-test "a note of several lines isn't taken for a row just for its separators" {
-  expect cells("a,note,b\n1,\",,,,,\n,\",2\n") == ["2: 1/2"]
-  expect cells("a,b,note\n1,2,\"oak\nagreed 3 March, 2027, by phone\"\n") == ["2: 1/2"]
+test "a note of several lines is refused if it has the separator, however unlike a row it is" {
+  expect cells("a,note,b\n1,\",,,,,\n,\",2\n") fails Problem { line: 2, .. }
+  expect cells("a,b,note\n1,2,\"oak\nagreed 3 March, 2027, by phone\"\n") fails Problem {
+    line: 2,
+    ..,
+  }
+}
+
+test "a line break and a separator may be in different cells, whatever the lines look like" {
+  expect cells("a,b,x,y\n1,2,\"p,q\",\"r\ns\"\n") == ["2: 1/2"]
+  expect cells("a,b,2026,2027,\"long\nnote\"\n1,2,,,\n") == ["3: 1/2"]
 }
 
 test "ditto marks don't hide a row with a mistyped figure" {
@@ -76,14 +84,16 @@ test "ditto marks don't hide a row with a mistyped figure" {
   expect cells("a,b,note\n0,900,\"\n300,{figure},\"\n") fails Problem { line: 2, .. }
 }
 
-// What a person might type in a column that we don't read.
-table Note  | typed: Str         | is_valid: Bool {
-  empty     | ""                 | true
-  plain     | "rot"              | true
-  two_lines | "\"rot; a, b\n2\"" | true
-  ditto     | "\""               | false
-  unclosed  | "\"rot"            | false
-  inches    | "knot 2\""         | false
+// What a person might type in a column that we don't read, and the separators that allow it.
+table Note  | typed: Str         | valid_with: Str {
+  empty     | ""                 | ",;\t|"
+  plain     | "rot"              | ",;\t|"
+  one_line  | "\"rot;a,b|\t2\""  | ",;\t|"
+  two_lines | "\"rot a b\n2\""   | ",;\t|"
+  prose     | "\"rot; a, b\n2\"" | "\t|"
+  ditto     | "\""               | ""
+  unclosed  | "\"rot"            | ""
+  inches    | "knot 2\""         | ""
 }
 
 test "each typed row is read, or the file is refused" (heading: Note, notes: List<Note>) {
@@ -98,7 +108,7 @@ test "each typed row is read, or the file is refused" (heading: Note, notes: Lis
   }
 
   file = read(text, ["a", "b"]) catch Problem(_) {
-    expect not heading.is_valid or notes.any(note => not note.is_valid)
+    expect ([heading] + notes).any(note => not note.valid_with.contains(separator))
     return
   }
 
