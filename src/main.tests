@@ -813,3 +813,35 @@ test "a note may have several lines, or the file's separator" with scenarios {
     expect run_command(with_errors) == sheet_for("3 logs", ending)
   })
 }
+
+test "a second --seller-logs isn't read in place of the first" with scenarios {
+  with_logs(six_logs, () => {
+    write_file("a.csv", logs_header + "L1,428,317,365,,\nL2,352,266,301,,\nL3,471,371,440,30,\n")
+    write_file("b.csv", logs_header + "L4,310,243,270,,10\nL5,402,412,468,,\nL6,282,192,221,,\n")
+    run = run_command("{with_errors} --seller-logs a.csv --seller-logs b.csv")
+    expect run.exit_code == 2 and run.stdout == ""
+    expect run.stderr.contains("--seller-logs was given twice")
+  })
+}
+
+test "no option that takes a value may be repeated, even with the same value" with scenarios {
+  with_lists(buyers_rows, sellers_rows, () => {
+    every_option = "{two_lists} --order bark,classes,length,shape"
+    expect run_command(every_option).exit_code == 0
+
+    words = every_option.words().list()
+    at = 2 * each(0..6) + 1
+    run = run_command("{every_option} {words[at]}{each(" ", "=")}{words[at + 1]}")
+    expect run.exit_code == 2 and run.stdout == ""
+    expect run.stderr.contains("{words[at]} was given twice")
+  })
+}
+
+test "a flag may be repeated" with scenarios {
+  with_one_log(() => {
+    flag = each("--csv", "--whole-kronor")
+    once = run_command("{exactly} {flag}")
+    expect once.exit_code == 0 and once != run_command(exactly)
+    expect run_command("{flag} {exactly} {flag}") == once
+  })
+}
