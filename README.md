@@ -37,6 +37,7 @@ L4   top 243 mm  241 mm      seller  class 220-229 to 210-219    -4.86
 - `--csv` prints each log's classes, lengths, volumes, prices and causes for a spreadsheet, in place of the sheet.
 - `--order shape,length,classes,bark` swaps the rules in another order. Rules act on each other, so that moves money between the causes, but leaves their sum alone.
 - `--whole-kronor` prints the sheet's money without öre. It changes nothing in `--csv`.
+- An option that takes a value may be given only once, even with the same value. Repeating `--csv` or `--whole-kronor` is harmless.
 
 It exits with 1 for a mistake in a file, 2 for a wrong command line, and 3 if the output can't be written. A closed pipe, as with `| head`, ends it quietly with 141.
 
@@ -138,7 +139,7 @@ The proofs start at the rows and cells that the CSV library reads, and stop at t
 
 Only tested, by worked examples, by generated files that are read back, and against a separate model in exact fractions (test/model.py):
 
-- Reading the command line and opening the right files, and finding a file's encoding, separator, columns and cells.
+- Reading the command line, refusing a repeated option and opening the right files, and finding a file's encoding, separator, columns and cells.
 - That stray quotes which swallow a row leave a line break and the separator in one cell, and that other notes are read.
 - Which ids count as the same, within a list and between the two lists.
 - That valid rules and prices are accepted, that a number such as 1.500 is refused, the messages for mistakes, and which mistake is reported first.

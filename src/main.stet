@@ -131,7 +131,7 @@ fn main() -> u8 {
     every report(_, _) returned output { io.printed() == output.bytes }
   }
 
-  options = cli.read<Options>("logdispute") catch e { return cli.report(e) }
+  options = cli.read<Options>("logdispute", reject_repeats: true) catch e { return cli.report(e) }
   order = options.swap_order() else {
     problem =
       cli.invalid("logdispute", "--order must name bark, classes, length and shape, once each")
