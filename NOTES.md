@@ -2,11 +2,11 @@
 
 ## Open questions about the spec
 
-- With `--whole-kronor`, may a cause or the difference go to the krona on its other side, so that the table still adds up? The ticket sends every amount to the nearest krona, but on many loads those figures would break rule 1 or rule 8. For now the rules win on just those loads, as README.md and the last lines below describe. The two prices are always the nearest.
+None.
 
 ## Rules that must always hold
 
-1. The listed causes add up exactly to the difference between the two prices, in kronor and in m³. With the seller's list, that's all nine. It holds for the figures as they're printed, in whole kronor too.
+1. The listed causes add up exactly to the difference between the two prices, in kronor and in m³. With the seller's list, that's all nine. It holds for the figures as they're printed, in whole kronor too, where a cause or the difference may go to the krona on its other side to keep it.
 2. Each party's price is what its own list gives under its own rules, with each log counted once.
 3. A rule that we both apply in the same way is never blamed for anything.
 4. I'm only sent to remeasure a log if a change within the measuring error would alter its class or payable length, and no such log is left off the list. Each party's readings start from its own figures, and a disagreement alone marks nothing.
