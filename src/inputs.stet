@@ -100,6 +100,7 @@ spec fn is_sum_of_others(rows: [tables.Row], at: Int, column: Str) -> Bool {
 
 fn list_of(file: tables.Table) -> LogList {
   claim if succeeds { result.is_from(file.rows) and have_own_ids(file.rows) }
+  claim if succeeds { are_distinct(result.ids) }
   claim if are_valid_logs(file.rows) { succeeds }
 
   if file.rows.is_empty() { fail Problem { message: "there are no logs" } }
