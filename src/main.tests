@@ -1,4 +1,4 @@
-// These tests run the real main on a simulated machine.
+// How a test runs the real main, on a simulated machine. The tests are in runs/, by subject.
 import server/scenarios { CommandResult, run_command, write_file }
 import ./samples { logs_header, prices_file, rules_file }
 
@@ -6,6 +6,38 @@ const example_logs: [u8] = embed "../example/logs.csv"
 const example_rules: [u8] = embed "../example/rules.csv"
 const example_prices: [u8] = embed "../example/prices.csv"
 const example_sheet: [u8] = embed "../example/sheet.txt"
+
+// One run's files and command line. Whatever a test leaves out is as in README.md's first example.
+pub data Run {
+  logs: Text = example_logs.utf8_lossy(),
+  seller_logs: Text? = none,  // If there are any, --seller-logs names them.
+  rules: Text = example_rules.utf8_lossy(),
+  prices: Text = example_prices.utf8_lossy(),
+  errors: Text = "--length-error 1 --diameter-error 2",
+  options: Text = "",
+}
+
+pub fn Run.arguments(self) -> Text {
+  lists = if @seller_logs is none { "logs.csv" } else { "logs.csv --seller-logs mill.csv" }
+  "{lists} --rules rules.csv --prices prices.csv {@errors} {@options}"
+}
+
+// Each run gets a new machine, so it sees no other run's files. A test of the command line itself
+// may pass its own arguments.
+pub fn Run.result(self, arguments: Str? = none) -> CommandResult {
+  var outcome = CommandResult {}
+  scenarios.run(main, autostart: false, () => {
+    write_file("logs.csv", @logs)
+    if @seller_logs is some(list) { write_file("mill.csv", list) }
+    write_file("rules.csv", @rules)
+    write_file("prices.csv", @prices)
+    outcome = run_command(arguments else @arguments())
+  })
+
+  outcome
+}
+
+pub const no_errors = "--length-error 0 --diameter-error 0"
 
 const files = "logs.csv --rules rules.csv --prices prices.csv"
 const exactly = "logs.csv --rules rules.csv --prices prices.csv --length-error 0 --diameter-error 0"
@@ -101,13 +133,6 @@ test "ditto marks don't make a log or a price vanish" with scenarios {
   })
 }
 
-test "the measuring error has to be stated" with scenarios {
-  with_one_log(() => {
-    errors = each("", "--length-error 1", "--length-error 1 --diameter-error=-1")
-    expect run_command("{files} {errors}") is CommandResult { exit_code: 2, stdout: "", .. }
-  })
-}
-
 // The CSV writer quotes every cell of a row that has a minus sign, which a reader doesn't notice.
 fn csv_without_quotes(arguments: Str) -> Text {
   run = run_command("{arguments} --csv")
@@ -161,14 +186,6 @@ test "--order chooses the order of the swaps" with scenarios {
     working = csv_without_quotes("{exactly} --order shape,length,classes,bark")
     expect working.contains(",shape_kr,length_kr,classes_kr,bark_kr,")
     expect working.contains(",-95.00,-29.40,-19.00,-319.10,")
-  })
-}
-
-test "--order can't leave a rule out or repeat one" with scenarios {
-  with_one_log(() => {
-    order = each("bark", "bark,bark,length,shape", "bark,classes,length,shape,bark", "a,b,c,d")
-    refused = run_command("{exactly} --order {order}")
-    expect refused.exit_code == 2 and refused.stderr.contains("--order must name")
   })
 }
 
@@ -242,12 +259,6 @@ test "the seller's list is checked like the buyer's, after the other files" with
     write_file("prices.csv", "from_mm,kr_per_m3\n200,900\n")
     expect run_command(two_lists)
       == refusal("prices.csv: there's no price for the class that starts at 180 mm")
-  })
-}
-
-test "--order can't name a swap of the lists" with scenarios {
-  with_lists(buyers_rows, sellers_rows, () => {
-    expect run_command("{two_lists} --order defects,bark,classes,length,shape").exit_code == 2
   })
 }
 
@@ -811,37 +822,5 @@ test "a note may have several lines, or the file's separator" with scenarios {
       L1   top 317 mm  319 mm      buyer  class 280-299 to 300-319  +277.12
       """
     expect run_command(with_errors) == sheet_for("3 logs", ending)
-  })
-}
-
-test "a second --seller-logs isn't read in place of the first" with scenarios {
-  with_logs(six_logs, () => {
-    write_file("a.csv", logs_header + "L1,428,317,365,,\nL2,352,266,301,,\nL3,471,371,440,30,\n")
-    write_file("b.csv", logs_header + "L4,310,243,270,,10\nL5,402,412,468,,\nL6,282,192,221,,\n")
-    run = run_command("{with_errors} --seller-logs a.csv --seller-logs b.csv")
-    expect run.exit_code == 2 and run.stdout == ""
-    expect run.stderr.contains("--seller-logs was given twice")
-  })
-}
-
-test "no option that takes a value may be repeated, even with the same value" with scenarios {
-  with_lists(buyers_rows, sellers_rows, () => {
-    every_option = "{two_lists} --order bark,classes,length,shape"
-    expect run_command(every_option).exit_code == 0
-
-    words = every_option.words().list()
-    at = 2 * each(0..6) + 1
-    run = run_command("{every_option} {words[at]}{each(" ", "=")}{words[at + 1]}")
-    expect run.exit_code == 2 and run.stdout == ""
-    expect run.stderr.contains("{words[at]} was given twice")
-  })
-}
-
-test "a flag may be repeated" with scenarios {
-  with_one_log(() => {
-    flag = each("--csv", "--whole-kronor")
-    once = run_command("{exactly} {flag}")
-    expect once.exit_code == 0 and once != run_command(exactly)
-    expect run_command("{flag} {exactly} {flag}") == once
   })
 }

@@ -67,3 +67,4 @@ pub const rules_file = """
 
 pub const prices_file = "from_mm,kr_per_m3\n0,1000\n300,2000\n"
 pub const logs_header = "id,length_cm,top_mm,butt_mm,defect_cm,defect_mm\n"
+pub const oak_file: Text = logs_header + "L1,428,317,365,,\n"
