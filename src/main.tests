@@ -39,6 +39,24 @@ pub fn Run.result(self, arguments: Str? = none) -> CommandResult {
 
 pub const no_errors = "--length-error 0 --diameter-error 0"
 
+pub fn refusal(message: Str) -> CommandResult {
+  CommandResult { exit_code: 1, stderr: "logdispute: {message}\n" }
+}
+
+// A sheet by the example's rules, which ends as given.
+pub fn sheet_for(count: Str, ending: Str) -> CommandResult {
+  beginning = """
+    Log volume dispute sheet for {count}
+
+    Rule              Seller                       Buyer
+    Bark deduction    4 mm + 3%                    6 mm + 4%
+    Diameter classes  180 190 ... mm, middle paid  180 200 ... mm, bottom paid
+    Length rounding   250 260 ... cm, 5 cm trim    250 280 ... cm, 10 cm trim
+    Shape             cone                         cylinder
+    """
+  CommandResult { stdout: "{beginning}\n\n{ending}\n" }
+}
+
 const files = "logs.csv --rules rules.csv --prices prices.csv"
 const exactly = "logs.csv --rules rules.csv --prices prices.csv --length-error 0 --diameter-error 0"
 
@@ -49,19 +67,6 @@ fn with_one_log(scene: fn()) {
     write_file("prices.csv", prices_file)
     scene()
   })
-}
-
-fn refusal(message: Str) -> CommandResult {
-  CommandResult { exit_code: 1, stderr: "logdispute: {message}\n" }
-}
-
-// The refusal of a cell that has a line break and this separator.
-fn joined(place: Str, separator: Str) -> CommandResult {
-  refusal(
-    "{place}: a cell holds both a line break and a {separator}. "
-      + `If stray quotes ("), such as ditto marks, have joined several rows, remove them. `
-      + "If it's a note of several lines, put it on one line or take out each {separator}"
-  )
 }
 
 test "the example's sheet" with scenarios {
@@ -98,38 +103,6 @@ test "the sheet says when the buyer's price is higher, or the same" with scenari
       No log is worth remeasuring, given a measuring error of ±0 cm and ±0 mm.
 
       """)
-  })
-}
-
-test "a mistake is reported with its file and line, and no sheet is printed" with scenarios {
-  with_one_log(() => {
-    expect run_command(exactly.replace("prices.csv", "x")) == refusal("x: no such file or folder")
-
-    write_file("prices.csv", "from_mm,kr_per_m3\n200,900\n")
-    expect run_command(exactly)
-      == refusal("prices.csv: there's no price for the class that starts at 180 mm")
-
-    write_file("logs.csv", logs_header + "L1,428,317,365,,\nL1,428,317,365,,\n")
-    expect run_command(exactly) == refusal("logs.csv, line 3: log L1 is already on line 2")
-  })
-}
-
-test "ditto marks don't make a log or a price vanish" with scenarios {
-  with_one_log(() => {
-    write_file("prices.csv", "from_mm,kr_per_m3,note\n0,900,oak\n240,1400,\"\n300,2200,\"\n")
-    expect run_command(exactly) == joined("prices.csv, line 3", "comma")
-
-    write_file(
-      "logs.csv",
-      """
-        id,length_cm,top_mm,butt_mm,defect_cm,defect_mm,note
-        L1,428,317,365,,,sweep
-        L2,352,266,301,,,"
-        L3,471,371,440,,,"
-        L4,310,243,270,,,
-        """,
-    )
-    expect run_command(exactly) == joined("logs.csv, line 3", "comma")
   })
 }
 
@@ -239,41 +212,6 @@ test "--csv has a row for each log of either list, with the buyer's separator" w
     ]
     expect csv_without_quotes("{two_lists} --order shape,length,classes,bark") == lines.join("")
   })
-}
-
-test "lists with no id in common are refused" with scenarios {
-  with_lists("L1,428,317,365,,\nL2,352,266,301,,", "1,428,317,365,,\n2,352,266,301,,", () => {
-    expect run_command(two_lists + each("", " --csv"))
-      == refusal("mill.csv: this list and the buyer's have no id in common")
-  })
-}
-
-test "the seller's list is checked like the buyer's, after the other files" with scenarios {
-  with_lists("L1,428,317,365,,\nL2,352,266,301,,", "L1,428,317,365,,\nL1,352,266,301,,", () => {
-    expect run_command(two_lists) == refusal("mill.csv, line 3: log L1 is already on line 2")
-    expect run_command(two_lists.replace("mill.csv", "x")) == refusal("x: no such file or folder")
-
-    write_file("mill.csv", logs_header)
-    expect run_command(two_lists) == refusal("mill.csv: there are no logs")
-
-    write_file("prices.csv", "from_mm,kr_per_m3\n200,900\n")
-    expect run_command(two_lists)
-      == refusal("prices.csv: there's no price for the class that starts at 180 mm")
-  })
-}
-
-// A sheet by the sample rules, which ends as given.
-fn sheet_for(count: Str, ending: Str) -> CommandResult {
-  beginning = """
-    Log volume dispute sheet for {count}
-
-    Rule              Seller                       Buyer
-    Bark deduction    4 mm + 3%                    6 mm + 4%
-    Diameter classes  180 190 ... mm, middle paid  180 200 ... mm, bottom paid
-    Length rounding   250 260 ... cm, 5 cm trim    250 280 ... cm, 10 cm trim
-    Shape             cone                         cylinder
-    """
-  CommandResult { stdout: "{beginning}\n\n{ending}\n" }
 }
 
 test "the sheet tells the lists' causes from the rules'" with scenarios {
@@ -698,129 +636,5 @@ test "the sentence gives the difference between the printed prices" with scenari
     write_file("rules.csv", rules_file.replace("seller,buyer", "buyer,seller"))
     expect run_command(in_whole_kronor).stdout
       .contains("  +1\n\nThe buyer's price is 1 kr above the seller's.\n")
-  })
-}
-
-const with_errors =
-  "logs.csv --rules rules.csv --prices prices.csv --length-error 1 --diameter-error 2"
-
-const six_logs = """
-  L1,428,317,365,,
-  L2,352,266,301,,
-  L3,471,371,440,30,
-  L4,310,243,270,,10
-  L5,402,412,468,,
-  L6,282,192,221,,
-
-  """
-
-test "a row of totals is refused, in either list" with scenarios {
-  summed = six_logs + "Summa,2245,1801,2065,30,10\n"
-  message = "Summa looks like a row of totals, since its length, top and butt are the sums of the other rows'"
-  output = each("", " --csv")
-  with_lists(summed, six_logs, () => {
-    expect run_command(with_errors + output) == refusal("logs.csv, line 8: {message}")
-    expect run_command(two_lists + output) == refusal("logs.csv, line 8: {message}")
-
-    write_file("logs.csv", logs_header + six_logs)
-    write_file("mill.csv", logs_header + summed)
-    expect run_command(two_lists + output) == refusal("mill.csv, line 8: {message}")
-  })
-}
-
-test "two equal logs aren't a total, nor is a row that's 1 mm from one" with scenarios {
-  buyers = "A,260,200,225,,\nB,270,215,240,,\nC,530,415,466,,"
-  with_lists(buyers, "A,260,200,225,,\nB,260,200,225,,", () => {
-    ending = """
-      Swapping in the buyer's list and rules, one at a time       m³        kr
-      By the seller's list and rules                          0.1646    148.14
-        Logs only the seller lists                            0.0000      0.00
-        Logs only the buyer lists                            +0.7266  +1598.52
-        Measured lengths                                     +0.0033     +2.97
-        Measured diameters                                   +0.0106     +9.54
-        Defects                                               0.0000      0.00
-        Bark deduction                                       -0.0193    -32.58
-        Diameter classes                                     -0.0288    -58.16
-        Length rounding                                      -0.0036     -3.24
-        Shape                                                -0.1216   -239.96
-      By the buyer's list and rules                           0.7318   1425.23
-      Difference                                             +0.5672  +1277.09
-
-      The buyer's price is 1277.09 kr above the seller's.
-
-      Where the lists disagree beyond the measuring error: 2 of 3, largest amount first
-      Log  Figure     Seller  Buyer        kr
-      C    listed         no    yes  +1598.52
-      B    length_cm     260    270    +12.51
-           top_mm        200    215
-           butt_mm       225    240
-
-      Worth remeasuring, given a measuring error of ±1 cm and ±2 mm: 3 of 3, largest stake first
-      Log  Measured       If it were  Party   Would change                  kr
-      C    length 530 cm  529 cm      buyer   payable 520 to 490 cm     -74.80
-      A    top 200 mm     199 mm      seller  class 190-199 to 180-189   -3.51
-           length 260 cm  259 cm      buyer   payable 250 to 0 cm       -57.24
-      B    top 200 mm     199 mm      seller  class 190-199 to 180-189   -3.51
-           top 215 mm     214 mm      buyer   class 200-219 to 180-199  -13.41
-      """
-    expect run_command(two_lists) == sheet_for("3 logs", ending)
-  })
-}
-
-test "ditto marks don't turn a diameter into a rate" with scenarios {
-  with_logs(six_logs, () => {
-    prices = "from_mm\tkr_per_m3\n180\t900\n240\t1400\n300\t\"\n400\t\"\n"
-    write_file("prices.csv", prices.replace("\n", each("\n", "\r\n")))
-    expect run_command(with_errors) == joined("prices.csv, line 4", "tab")
-  })
-}
-
-const header_with_note = "id,length_cm,top_mm,butt_mm,defect_cm,defect_mm,note\n"
-
-test "ditto marks don't hide a mistyped price" with scenarios {
-  with_logs(six_logs, () => {
-    write_file("prices.csv", "from_mm,kr_per_m3,note\n180,900,oak\n240,1400,\"\n300,SEK 2200,\"\n")
-    expect run_command(with_errors) == joined("prices.csv, line 3", "comma")
-  })
-}
-
-test "ditto marks don't hide a log that lacks a comma" with scenarios {
-  with_logs(six_logs, () => {
-    rows = "L1,428,317,365,,,oak\nL2,352,266,301,,,\"\nL5,402,412,468,,\"\n"
-    write_file("mill.csv", header_with_note + rows)
-    expect run_command(two_lists) == joined("mill.csv, line 3", "comma")
-  })
-}
-
-test "ditto marks don't hide a log after a lone carriage return" with scenarios {
-  with_logs(six_logs, () => {
-    rows = "L1,428,317,365,,,oak\nL2,352,266,301,,,\"\rL5,402,412,468,,,\"\n"
-    write_file("logs.csv", header_with_note + rows)
-    expect run_command(with_errors) == joined("logs.csv, line 3", "comma")
-  })
-}
-
-test "a note may have several lines, or the file's separator" with scenarios {
-  with_logs("", () => {
-    rows = "L1;428;317;365;;;\"kvist, stor\r\nröta, 30 cm, 2 st\"\n"
-      + "L2;352;266;301;;;\"ek; 12\"\" spricka\"\nL5;402;412;468;;;\n"
-    write_file("logs.csv", header_with_note.replace(",", ";") + rows)
-    ending = """
-      Swapping in the buyer's rules, one at a time       m³       kr
-      By the seller's rules                          1.0990  2260.12
-        Bark deduction                              -0.0486  -368.60
-        Diameter classes                            -0.0247   -39.54
-        Length rounding                             -0.0420   -80.08
-        Shape                                       -0.1640  -288.64
-      By the buyer's rules                           0.8197  1483.26
-      Difference                                    -0.2793  -776.86
-
-      The buyer's price is 776.86 kr below the seller's.
-
-      Worth remeasuring, given a measuring error of ±1 cm and ±2 mm: 1 of 3, largest stake first
-      Log  Measured    If it were  Party  Would change                   kr
-      L1   top 317 mm  319 mm      buyer  class 280-299 to 300-319  +277.12
-      """
-    expect run_command(with_errors) == sheet_for("3 logs", ending)
   })
 }

@@ -67,4 +67,17 @@ pub const rules_file = """
 
 pub const prices_file = "from_mm,kr_per_m3\n0,1000\n300,2000\n"
 pub const logs_header = "id,length_cm,top_mm,butt_mm,defect_cm,defect_mm\n"
-pub const oak_file: Text = logs_header + "L1,428,317,365,,\n"
+pub const oak_file: Text = logs_file("L1,428,317,365,,\n")
+
+pub fn logs_file(rows: Str) -> Text { logs_header + rows }
+
+// The logs in example/logs.csv, without their notes.
+pub const six_rows = """
+  L1,428,317,365,,
+  L2,352,266,301,,
+  L3,471,371,440,30,
+  L4,310,243,270,,10
+  L5,402,412,468,,
+  L6,282,192,221,,
+
+  """
