@@ -1,11 +1,10 @@
 // How a test runs the real main, on a simulated machine. The tests are in runs/, by subject.
 import server/scenarios { CommandResult, run_command, write_file }
-import ./samples { logs_header, prices_file, rules_file }
+import ./samples { buyers_rows, sellers_rows, logs_header, prices_file, rules_file }
 
 const example_logs: [u8] = embed "../example/logs.csv"
 const example_rules: [u8] = embed "../example/rules.csv"
 const example_prices: [u8] = embed "../example/prices.csv"
-const example_sheet: [u8] = embed "../example/sheet.txt"
 
 // One run's files and command line. Whatever a test leaves out is as in README.md's first example.
 pub data Run {
@@ -57,9 +56,6 @@ pub fn sheet_for(count: Str, ending: Str) -> CommandResult {
   CommandResult { stdout: "{beginning}\n\n{ending}\n" }
 }
 
-const files = "logs.csv --rules rules.csv --prices prices.csv"
-const exactly = "logs.csv --rules rules.csv --prices prices.csv --length-error 0 --diameter-error 0"
-
 fn with_one_log(scene: fn()) {
   scenarios.run(main, autostart: false, () => {
     write_file("logs.csv", logs_header + "L1,428,317,365,,\n")
@@ -69,115 +65,6 @@ fn with_one_log(scene: fn()) {
   })
 }
 
-test "the example's sheet" with scenarios {
-  with_one_log(() => {
-    write_file("logs.csv", example_logs)
-    write_file("rules.csv", example_rules)
-    write_file("prices.csv", example_prices)
-    expect run_command("{files} --length-error 1 --diameter-error 2")
-      == CommandResult { stdout: example_sheet.utf8_lossy() }
-  })
-}
-
-test "a doubt about a length is listed in each direction" with scenarios {
-  with_one_log(() => {
-    expect run_command("{files} --length-error 7 --diameter-error 0").stdout.ends_with("""
-      Log  Measured       If it were  Party   Would change               kr
-      L1   length 428 cm  424 cm      seller  payable 420 to 410 cm  -16.80
-           length 428 cm  435 cm      seller  payable 420 to 430 cm  +17.00
-
-      """)
-  })
-}
-
-test "the sheet says when the buyer's price is higher, or the same" with scenarios {
-  with_one_log(() => {
-    write_file("rules.csv", rules_file.replace("seller,buyer", "buyer,seller"))
-    expect run_command(exactly).stdout
-      .contains("The buyer's price is 462.50 kr above the seller's.")
-
-    write_file("logs.csv", logs_header + "twig,100,30,40,,\n")
-    expect run_command(exactly).stdout.ends_with("""
-      The two prices are the same.
-
-      No log is worth remeasuring, given a measuring error of ±0 cm and ±0 mm.
-
-      """)
-  })
-}
-
-// The CSV writer quotes every cell of a row that has a minus sign, which a reader doesn't notice.
-fn csv_without_quotes(arguments: Str) -> Text {
-  run = run_command("{arguments} --csv")
-  expect run.exit_code == 0 and run.stderr == ""
-  run.stdout.replace("\"", "")
-}
-
-test "--csv has a row for each log" with scenarios {
-  with_one_log(() => {
-    write_file("logs.csv", logs_header + "L1,428,317,365,,\ntwig,100,30,40,,\n")
-    lines: List<Text> = [
-      "\u{feff}id,seller_class_mm,seller_length_cm,seller_m3,seller_kr_per_m3,seller_kr,"
-        + "buyer_class_mm,buyer_length_cm,buyer_m3,buyer_kr_per_m3,buyer_kr,"
-        + "bark_kr,classes_kr,length_kr,shape_kr,difference_kr,remeasure_stake_kr\n",
-      "L1,300,420,0.3544,2000.00,708.80,280,400,0.2463,1000.00,246.30,"
-        + "-371.00,-15.10,-15.40,-61.00,-462.50,319.10\n",
-      "twig,,0,0.0000,,0.00,,0,0.0000,,0.00,0.00,0.00,0.00,0.00,0.00,\n",
-    ]
-    expect csv_without_quotes("{files} --length-error 1 --diameter-error 2") == lines.join("")
-  })
-}
-
-test "--csv answers semicolons with decimal commas, and no id runs as a formula" with scenarios {
-  with_one_log(() => {
-    write_file("logs.csv", logs_header.replace(",", ";") + "=Å.1;428;317;365;;\n")
-    expect csv_without_quotes(exactly).lines()[1]
-      == "'=Å.1;300;420;0,3544;2000,00;708,80;280;400;0,2463;1000,00;246,30;"
-        + "-371,00;-15,10;-15,40;-61,00;-462,50;"
-  })
-}
-
-test "--csv marks an id that a spreadsheet would change as a number or a date" with scenarios {
-  with_one_log(() => {
-    id = each("007", "3-4", "E1", "MAR12", "maj-12")
-    write_file("logs.csv", logs_header + "{id},428,317,365,,\n")
-    expect csv_without_quotes(exactly).lines()[1].starts_with("'{id},")
-  })
-}
-
-test "--order chooses the order of the swaps" with scenarios {
-  with_one_log(() => {
-    expect run_command("{exactly} --order shape,length,classes,bark").stdout.contains("""
-      By the seller's rules                          0.3544   708.80
-        Shape                                       -0.0475   -95.00
-        Length rounding                             -0.0147   -29.40
-        Diameter classes                            -0.0095   -19.00
-        Bark deduction                              -0.0364  -319.10
-      By the buyer's rules                           0.2463   246.30
-      """)
-
-    working = csv_without_quotes("{exactly} --order shape,length,classes,bark")
-    expect working.contains(",shape_kr,length_kr,classes_kr,bark_kr,")
-    expect working.contains(",-95.00,-29.40,-19.00,-319.10,")
-  })
-}
-
-const buyers_rows = """
-  L1,428,317,365,,
-  L2,352,266,301,,
-  L3,471,371,440,30,
-  L4,310,243,270,,10
-  L6,282,192,221,,
-  """
-
-const sellers_rows = """
-  L5,402,412,468,,
-  L4,310,243,270,,10
-  L3,471,371,440,,
-  L2,353,269,303,,
-  L1,436,325,366,,
-  """
-
 const two_lists = "logs.csv --seller-logs mill.csv --rules rules.csv --prices prices.csv --length-error 1 --diameter-error 2"
 
 fn with_lists(buyers: Str, sellers: Str, scene: fn()) {
@@ -186,31 +73,6 @@ fn with_lists(buyers: Str, sellers: Str, scene: fn()) {
     write_file("mill.csv", logs_header + sellers)
     write_file("prices.csv", example_prices)
     scene()
-  })
-}
-
-test "--csv has a row for each log of either list, with the buyer's separator" with scenarios {
-  with_lists(buyers_rows, sellers_rows, () => {
-    write_file("mill.csv", (logs_header + sellers_rows).replace(",", ";"))
-    lines: List<Text> = [
-      "\u{feff}id,seller_class_mm,seller_length_cm,seller_m3,seller_kr_per_m3,seller_kr,"
-        + "buyer_class_mm,buyer_length_cm,buyer_m3,buyer_kr_per_m3,buyer_kr,"
-        + "only_seller_kr,only_buyer_kr,measured_length_kr,measured_diameter_kr,defects_kr,"
-        + "shape_kr,length_kr,classes_kr,bark_kr,difference_kr,remeasure_stake_kr\n",
-      "L1,310,430,0.3749,2200.00,824.78,280,400,0.2463,1400.00,344.82,"
-        + "0.00,0.00,-19.14,-25.96,0.00,-104.50,-32.34,-20.90,-277.12,-479.96,277.12\n",
-      "L2,250,340,0.1985,1400.00,277.90,240,340,0.1538,1400.00,215.32,"
-        + "0.00,0.00,0.00,-1.96,0.00,-32.90,0.00,-27.72,0.00,-62.58,\n",
-      "L3,350,460,0.5478,2200.00,1205.16,340,430,0.3904,2200.00,858.88,"
-        + "0.00,0.00,0.00,0.00,-78.54,-190.30,0.00,-77.44,0.00,-346.28,\n",
-      "L4,220,300,0.1318,900.00,118.62,200,280,0.0880,900.00,79.20,"
-        + "0.00,0.00,0.00,0.00,0.00,-11.25,-7.20,-4.41,-16.56,-39.42,4.86\n",
-      "L6,,,,,,,250,0.0000,,0.00,"
-        + "0.00,74.70,0.00,0.00,0.00,-9.36,-4.86,-3.24,-57.24,0.00,57.24\n",
-      "L5,390,390,0.5475,2200.00,1204.50,,,,,,"
-        + "-1204.50,0.00,0.00,0.00,0.00,0.00,0.00,0.00,0.00,-1204.50,\n",
-    ]
-    expect csv_without_quotes("{two_lists} --order shape,length,classes,bark") == lines.join("")
   })
 }
 
@@ -585,25 +447,6 @@ test "prices that round to the same krona aren't called the same" with scenarios
 
       """
     expect run_command(in_whole_kronor) == CommandResult { stdout }
-  })
-}
-
-test "--csv keeps its öre with --whole-kronor" with scenarios {
-  with_logs("L1,378,426,471,,\nL2,274,414,444,,\nL3,343,373,414,,", () => {
-    lines: List<Text> = [
-      "\u{feff}id,seller_class_mm,seller_length_cm,seller_m3,seller_kr_per_m3,seller_kr,"
-        + "buyer_class_mm,buyer_length_cm,buyer_m3,buyer_kr_per_m3,buyer_kr,"
-        + "bark_kr,classes_kr,length_kr,shape_kr,difference_kr,remeasure_stake_kr\n",
-      "L1,400,370,0.5352,3100.00,1659.12,400,340,0.4273,3100.00,1324.63,"
-        + "-26.35,-18.60,-130.82,-158.72,-334.49,38.13\n",
-      "L2,390,260,0.3448,2200.00,758.56,380,250,0.2835,2200.00,623.70,"
-        + "-11.88,-26.84,-27.72,-68.42,-134.86,29.26\n",
-      "L3,350,330,0.3674,2200.00,808.28,340,310,0.2815,2200.00,619.30,"
-        + "-13.42,-31.02,-46.20,-98.34,-188.98,\n",
-    ]
-    expect csv_without_quotes(in_whole_kronor) == lines.join("")
-    expect run_command("{in_whole_kronor} --csv")
-      == run_command(in_whole_kronor.replace("--whole-kronor", "--csv"))
   })
 }
 

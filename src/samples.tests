@@ -81,3 +81,20 @@ pub const six_rows = """
   L6,282,192,221,,
 
   """
+
+// Two lists that differ in each of the five ways.
+pub const buyers_rows = """
+  L1,428,317,365,,
+  L2,352,266,301,,
+  L3,471,371,440,30,
+  L4,310,243,270,,10
+  L6,282,192,221,,
+  """
+
+pub const sellers_rows = """
+  L5,402,412,468,,
+  L4,310,243,270,,10
+  L3,471,371,440,,
+  L2,353,269,303,,
+  L1,436,325,366,,
+  """
