@@ -1,6 +1,6 @@
 // What --csv prints.
 import server/scenarios
-import ../main { Run, no_errors }
+import ../main { Run, no_measuring_error }
 import ../samples { buyers_rows, logs_file, logs_header, oak_file, prices_file, sellers_rows }
 
 // The CSV writer quotes every cell of a row that has a minus sign, which a reader doesn't notice.
@@ -60,7 +60,8 @@ test "--order chooses the order of the causes' columns" with scenarios {
 
 test "--csv answers semicolons with decimal commas, and no id runs as a formula" with scenarios {
   logs = logs_header.replace(",", ";") + "=Å.1;428;317;365;;\n"
-  expect csv_without_quotes(Run { logs, prices: prices_file, errors: no_errors }).lines()[1]
+  expect csv_without_quotes(Run { logs, prices: prices_file, errors: no_measuring_error })
+      .lines()[1]
     == "'=Å.1;300;420;0,3544;2000,00;708,80;280;400;0,2463;1000,00;246,30;"
       + "-371,00;-15,10;-15,40;-61,00;-462,50;"
 }

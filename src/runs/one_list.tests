@@ -1,6 +1,6 @@
 // The sheet for one list, in kronor and öre.
 import server/scenarios { CommandResult }
-import ../main { Run, no_errors }
+import ../main { Run, no_measuring_error }
 import ../samples { logs_file, oak_file, prices_file, rules_file }
 
 const example_sheet: [u8] = embed "../../example/sheet.txt"
@@ -21,7 +21,7 @@ test "a doubt about a length is listed in each direction" with scenarios {
 
 test "the sheet says when the buyer's price is higher, or the same" with scenarios {
   rules = rules_file.replace("seller,buyer", "buyer,seller")
-  run = Run { logs: oak_file, rules, prices: prices_file, errors: no_errors }
+  run = Run { logs: oak_file, rules, prices: prices_file, errors: no_measuring_error }
   expect run.result().stdout.contains("The buyer's price is 462.50 kr above the seller's.")
   expect Run { ..run, logs: logs_file("twig,100,30,40,,\n") }.result().stdout.ends_with("""
     The two prices are the same.
