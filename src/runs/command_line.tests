@@ -9,9 +9,16 @@ test "the measuring error has to be stated" with scenarios {
 }
 
 test "--order can't leave a rule out or repeat one" with scenarios {
-  order = each("bark", "bark,bark,length,shape", "bark,classes,length,shape,bark", "a,b,c,d")
+  order = each(
+    "bark",
+    "bark,classes,length",
+    "bark,bark,length,shape",
+    "bark,classes,length,shape,bark",
+    "a,b,c,d",
+  )
   refused = Run { options: "--order {order}" }.result()
-  expect refused.exit_code == 2 and refused.stderr.contains("--order must name")
+  expect refused.exit_code == 2 and refused.stdout == ""
+  expect refused.stderr.contains("--order must name")
 }
 
 test "--order can't name a swap of the lists" with scenarios {

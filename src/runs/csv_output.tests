@@ -1,5 +1,5 @@
 // What --csv prints.
-import server/scenarios
+import server/scenarios { CommandResult }
 import ../main { Run, no_measuring_error }
 import ../samples { buyers_rows, logs_file, logs_header, oak_file, prices_file, sellers_rows }
 
@@ -88,4 +88,20 @@ test "--csv keeps its öre with --whole-kronor" with scenarios {
   expect csv_without_quotes(Run { logs, options: "--whole-kronor" }) == lines.join("")
   expect Run { logs, options: "--whole-kronor --csv" }.result()
     == Run { logs, options: "--csv" }.result()
+}
+
+test "--csv answers a Swedish spreadsheet's file with quoted cells" with scenarios {
+  logs = "\u{feff}id;length_cm;top_mm;butt_mm;defect_cm;defect_mm\r\n"
+    + "007;428;317;365;;\r\nÅ2;282;192;221;;\r\n"
+  lines: List<Text> = [
+    "\u{feff}id;seller_class_mm;seller_length_cm;seller_m3;seller_kr_per_m3;seller_kr;"
+      + "buyer_class_mm;buyer_length_cm;buyer_m3;buyer_kr_per_m3;buyer_kr;"
+      + "bark_kr;classes_kr;length_kr;shape_kr;difference_kr;remeasure_stake_kr",
+    `"'007";"300";"420";"0,3544";"2200,00";"779,68";"280";"400";"0,2463";"1400,00";"344,82";`
+      + `"-306,76";"-21,14";"-21,56";"-85,40";"-434,86";"277,12"`,
+    `"Å2";"180";"270";"0,0830";"900,00";"74,70";"";"250";"0,0000";"";"0,00";`
+      + `"-74,70";"0,00";"0,00";"0,00";"-74,70";"57,24"`,
+  ]
+  expect Run { logs, options: "--csv" }.result()
+    == CommandResult { stdout: lines.join("\n") + "\n" }
 }

@@ -34,3 +34,15 @@ test "lists with no id in common are refused" with scenarios {
 
   expect run.result() == refusal("mill.csv: this list and the buyer's have no id in common")
 }
+
+test "the smallest class needs a price at its very bottom" with scenarios {
+  expect Run { prices: "from_mm,kr_per_m3\n181,900\n240,1400\n" }.result()
+    == refusal("prices.csv: there's no price for the class that starts at 180 mm")
+}
+
+test "a rate with three decimals isn't guessed at" with scenarios {
+  expect Run { prices: "from_mm,kr_per_m3\n180,900\n240,1.400\n" }.result() == refusal(
+    "prices.csv, line 3: kr_per_m3 must be a number from 0 to 1000000 "
+      + `with at most two decimals, but is "1.400"`
+  )
+}

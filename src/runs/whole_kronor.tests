@@ -1,7 +1,7 @@
 // The sheet with --whole-kronor.
 import server/scenarios { CommandResult }
 import ../main { Run, sheet_for }
-import ../samples { logs_file, oak_file, prices_file, rules_file }
+import ../samples { logs_file, oak_file, prices_file, rules_file, six_rows }
 
 test "--whole-kronor prints the sheet's money without decimals" with scenarios {
   rows = "L1,456,271,302,,\nL2,444,301,340,,\nL3,334,262,288,,\nL4,429,272,302,,\nL5,433,211,258,,"
@@ -235,4 +235,56 @@ test "the sentence gives the difference between the printed prices" with scenari
 
   swapped = Run { ..at_two, rules: rules_file.replace("seller,buyer", "buyer,seller") }
   expect swapped.result().stdout.contains("  +1\n\nThe buyer's price is 1 kr above the seller's.\n")
+}
+
+test "a cause in each group may move, though the nine nearest kronor add up" with scenarios {
+  // The lengths cause +249.48, and the bark -469.42.
+  sellers = """
+    L1,300,325,366,,
+    L2,353,269,303,,
+    L3,471,371,440,,
+    L4,310,243,270,,10
+    L5,402,412,468,,
+    L7,388,290,331,,
+
+    """
+  run = Run {
+    logs: logs_file(six_rows),
+    seller_logs: logs_file(sellers),
+    options: "--whole-kronor",
+  }
+
+  ending = """
+    Swapping in the buyer's list and rules, one at a time       m³     kr
+    By the seller's list and rules                          1.9404   3729
+      Logs only the seller lists                           -0.2620   -367
+      Logs only the buyer lists                            +0.0830    +75
+      Measured lengths                                     +0.1134   +250
+      Measured diameters                                   -0.0132    -28
+      Defects                                              -0.0357    -79
+      Bark deduction                                       -0.1482   -470
+      Diameter classes                                     -0.0512    -88
+      Length rounding                                      -0.0498    -87
+      Shape                                                -0.2786   -514
+    By the buyer's list and rules                           1.2981   2421
+    Difference                                             -0.6423  -1308
+
+    The buyer's price is 1308 kr below the seller's.
+
+    Where the lists disagree beyond the measuring error: 4 of 7, largest amount first
+    Log  Figure     Seller  Buyer    kr
+    L7   listed        yes     no  -367
+    L1   length_cm     300    428  +224
+         top_mm        325    317
+    L3   defect_cm       0     30   -79
+    L6   listed         no    yes   +75
+
+    Worth remeasuring, given a measuring error of ±1 cm and ±2 mm: 3 of 7, largest stake first
+    Log  Measured    If it were  Party   Would change                kr
+    L1   top 325 mm  323 mm      seller  class 310-319 to 300-309   -16
+         top 317 mm  319 mm      buyer   class 280-299 to 300-319  +277
+    L6   top 192 mm  194 mm      buyer   class none to 180-199      +57
+    L4   top 243 mm  241 mm      seller  class 220-229 to 210-219    -5
+    """
+  expect run.result() == sheet_for("7 logs", ending)
 }
