@@ -53,16 +53,24 @@ pub fn read_order(names: Str) -> Order? {
 
 pub data Amount { volume: CubicMetres, price: Kronor }
 
-// How the volume and the price changed when this rule was swapped.
-pub data RuleCause { rule: Rule, change: Amount }
+// One step from the seller's price toward the buyer's.
+pub type Swap = list(ListSwap) | rule(Rule)
 
-pub data ListCause { swap: ListSwap, change: Amount }
+pub fn Swap.title(self) -> Str {
+  match self {
+    :list(swap) => swap.title
+    :rule(rule) => rule.title
+  }
+}
+
+// How the volume and the price changed when this swap was made.
+pub data Cause { swap: Swap, change: Amount }
 
 pub type Dispute {
   pub readonly seller: Amount,
   pub readonly buyer: Amount,
-  pub readonly list_causes: List<ListCause> = [],  // Empty without a list from the seller.
-  pub readonly rule_causes: List<RuleCause>,
+  pub readonly list_causes: List<Cause> = [],  // Empty without a list from the seller.
+  pub readonly rule_causes: List<Cause>,
 }
   // The causes add up exactly to the difference.
   claim @list_causes.sum(cause => cause.change.price)
@@ -75,6 +83,15 @@ pub type Dispute {
   // No price is negative, including the one between the lists' swaps and the rules'.
   claim @seller.price >= 0 and @buyer.price >= 0
   claim @buyer.price - @rule_causes.sum(cause => cause.change.price) >= 0
+
+// All the causes, in the order of their swaps.
+pub fn Dispute.causes(self) -> List<Cause> {
+  claim result == @list_causes + @rule_causes
+  claim result.sum(cause => cause.change.price) == @buyer.price - @seller.price
+  claim result.sum(cause => cause.change.volume) == @buyer.volume - @seller.volume
+
+  @list_causes + @rule_causes
+}
 
 // The logs' total doesn't fit in a number.
 pub data TooLarge {}
@@ -172,7 +189,7 @@ pub fn explain(logs: [Log], terms: Terms, order: Order) -> Dispute {
 
   claim if succeeds {
     every cause in result.rule_causes {
-      if have_same(terms.seller, terms.buyer, cause.rule) {
+      if cause.swap is :rule(rule) and have_same(terms.seller, terms.buyer, rule) {
         cause.change.price == 0 and cause.change.volume == 0
       }
     }
@@ -181,9 +198,14 @@ pub fn explain(logs: [Log], terms: Terms, order: Order) -> Dispute {
   claim if succeeds { result.list_causes.is_empty() }
 
   // Each rule is listed once, in the order that was asked for.
-  claim if succeeds { result.rule_causes.map(cause => cause.rule) == order }
   claim if succeeds {
-    every rule: Rule { result.rule_causes.count(cause => cause.rule == rule) == 1 }
+    result.rule_causes.map(cause => cause.swap) == order.map(rule => Swap.rule(rule))
+  }
+
+  claim if succeeds {
+    every rule: Rule {
+      result.rule_causes.count(cause => cause.swap == :rule(rule)) == 1
+    }
   }
 
   // A cause is what its own swap changes, once the rules above it have been swapped.
@@ -207,12 +229,12 @@ pub fn explain(logs: [Log], terms: Terms, order: Order) -> Dispute {
   }
 
   seller = total(logs, terms.seller, terms.prices)
-  var so_far = seller, causes = List<RuleCause>()
+  var so_far = seller, causes = List<Cause>()
   for at, rule in order {
     invariant is_total(so_far, logs, terms.mixed(order[..at]), terms.prices)
 
     swapped = total(logs, terms.mixed(order[..at + 1]), terms.prices)
-    causes.push(RuleCause { rule, change: swapped.minus(so_far) })
+    causes.push(Cause { swap: :rule(rule), change: swapped.minus(so_far) })
     so_far = swapped
   }
 
@@ -331,9 +353,9 @@ pub fn explain_load(logs: [Entries], has_two_lists: Bool, terms: Terms, order: O
 
   claim if succeeds {
     every at, cause in result.list_causes {
-      Int(cause.swap) == at
-        and cause.change.volume == logs.sum(log => list_share(log, terms, cause.swap).volume)
-        and cause.change.price == logs.sum(log => list_share(log, terms, cause.swap).price)
+      cause.swap == :list(ListSwap.all[at])
+        and cause.change.volume == logs.sum(log => list_share(log, terms, ListSwap.all[at]).volume)
+        and cause.change.price == logs.sum(log => list_share(log, terms, ListSwap.all[at]).price)
     }
   }
 
@@ -341,14 +363,14 @@ pub fn explain_load(logs: [Entries], has_two_lists: Bool, terms: Terms, order: O
   if not has_two_lists { return by_rules }
 
   seller = mixed_total(logs, terms, 0)
-  var so_far = seller, list_causes = List<ListCause>()
+  var so_far = seller, list_causes = List<Cause>()
   for at, swap in ListSwap.all {
     invariant is_mixed_total(so_far, logs, terms, at)
     invariant list_causes.sum(cause => cause.change.price) == so_far.price - seller.price
     invariant list_causes.sum(cause => cause.change.volume) == so_far.volume - seller.volume
 
     swapped = mixed_total(logs, terms, at + 1)
-    list_causes.push(ListCause { swap, change: swapped.minus(so_far) })
+    list_causes.push(Cause { swap: :list(swap), change: swapped.minus(so_far) })
     so_far = swapped
   }
 
@@ -367,8 +389,7 @@ fn Dispute.price_between(self) -> Kronor {
 pub spec fn Dispute.has_no_ore(self) -> Bool {
   is_whole(@seller.price)
     and is_whole(@buyer.price)
-    and @list_causes.all(cause => is_whole(cause.change.price))
-    and @rule_causes.all(cause => is_whole(cause.change.price))
+    and (@list_causes + @rule_causes).all(cause => is_whole(cause.change.price))
 }
 
 // The dispute with its money in whole kronor. It's still a Dispute, so its causes still add up.
@@ -377,42 +398,48 @@ pub fn Dispute.in_whole_kronor(self) -> Dispute {
   claim is_nearest(result.seller.price, @seller.price) and result.seller.volume == @seller.volume
   claim is_nearest(result.buyer.price, @buyer.price) and result.buyer.volume == @buyer.volume
   claim is_near(result.buyer.price - result.seller.price, @buyer.price - @seller.price)
-  claim result.list_causes.size == @list_causes.size
-  claim every at, cause in result.list_causes {
-    cause.swap == @list_causes[at].swap and is_rounding_of(cause.change, @list_causes[at].change)
-  }
+  claim are_rounded_from(result.causes(), @causes())
 
-  claim result.rule_causes.size == @rule_causes.size
-  claim every at, cause in result.rule_causes {
-    cause.rule == @rule_causes[at].rule and is_rounding_of(cause.change, @rule_causes[at].change)
-  }
-
-  // Each group is rounded by itself, and is at its nearest kronor if those add up.
-  claim result.list_causes.map(cause => cause.change.price) == rounding.adding_up_to(
+  // Each group is rounded by itself, so that the seller's list has no bearing on the rules' causes.
+  claim result.list_causes == causes_adding_up_to(
     rounding.nearest(@price_between()) - rounding.nearest(@seller.price),
-    @list_causes.map(cause => cause.change.price),
+    @list_causes,
   )
-  claim result.rule_causes.map(cause => cause.change.price) == rounding.adding_up_to(
+  claim result.rule_causes == causes_adding_up_to(
     rounding.nearest(@buyer.price) - rounding.nearest(@price_between()),
-    @rule_causes.map(cause => cause.change.price),
+    @rule_causes,
   )
 
   seller = Amount { ..@seller, price: rounding.nearest(@seller.price) }
   buyer = Amount { ..@buyer, price: rounding.nearest(@buyer.price) }
-  by_lists = @list_causes.map(cause => cause.change.price)
-  by_rules = @rule_causes.map(cause => cause.change.price)
-
-  // The groups are rounded apart, so that the seller's list has no bearing on the rules' causes.
   between = rounding.nearest(@price_between())
-  list_prices = rounding.adding_up_to(between - seller.price, by_lists)
-  rule_prices = rounding.adding_up_to(buyer.price - between, by_rules)
-  var list_causes = @list_causes, rule_causes = @rule_causes
-  for at, price in list_prices { list_causes[at].change.price = price }
-  for at, price in rule_prices { rule_causes[at].change.price = price }
+  Dispute {
+    seller,
+    buyer,
+    list_causes: causes_adding_up_to(between - seller.price, @list_causes),
+    rule_causes: causes_adding_up_to(buyer.price - between, @rule_causes),
+  }
+}
 
-  prove list_causes.map(cause => cause.change.price) == list_prices
-  prove rule_causes.map(cause => cause.change.price) == rule_prices
-  Dispute { seller, buyer, list_causes, rule_causes }
+// Rounds one group of causes, which are at their nearest kronor if those add up to the total.
+fn causes_adding_up_to(total: Kronor, exact: [Cause]) -> List<Cause> {
+  proved require is_near(total, exact.sum(cause => cause.change.price))
+  claim are_rounded_from(result, exact)
+  claim result.sum(cause => cause.change.price) == total
+  claim result.sum(cause => cause.change.volume) == exact.sum(cause => cause.change.volume)
+  claim result.map(cause => cause.change.price)
+    == rounding.adding_up_to(total, exact.map(cause => cause.change.price))
+
+  prices = rounding.adding_up_to(total, exact.map(cause => cause.change.price))
+  var rounded = copy exact
+  for at, price in prices { rounded[at].change.price = price }
+  rounded
+}
+
+spec fn are_rounded_from(rounded: [Cause], exact: [Cause]) -> Bool {
+  rounded.size == exact.size and every at, cause in rounded {
+    cause.swap == exact[at].swap and is_rounding_of(cause.change, exact[at].change)
+  }
 }
 
 // What caused no money is still blamed for none, and no cause changes sides.

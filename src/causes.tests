@@ -1,8 +1,8 @@
 import ./samples { oak }
 import ./scaling { Classes }
 
-fn price_changes(dispute: Dispute) -> List<(Rule, Kronor)> {
-  dispute.rule_causes.map(cause => (cause.rule, cause.change.price))
+fn price_changes(dispute: Dispute) -> List<(Swap, Kronor)> {
+  dispute.rule_causes.map(cause => (cause.swap, cause.change.price))
 }
 
 test "each cause is what one more swap changes" {
@@ -11,15 +11,23 @@ test "each cause is what one more swap changes" {
   dispute = explain([oak], samples.terms(), measuring_order)
   expect dispute.seller == Amount { volume: 0.3544, price: 708.80 }
   expect dispute.buyer == Amount { volume: 0.2463, price: 246.30 }
-  expect price_changes(dispute)
-    == [(:bark, -371.00), (:classes, -15.10), (:length, -15.40), (:shape, -61.00)]
+  expect price_changes(dispute) == [
+    (:rule(:bark), -371.00),
+    (:rule(:classes), -15.10),
+    (:rule(:length), -15.40),
+    (:rule(:shape), -61.00),
+  ]
 }
 
 test "another order moves money between the causes" {
   dispute = explain([oak], samples.terms(), [:shape, :length, :classes, :bark])
   expect dispute.buyer.price == 246.30
-  expect price_changes(dispute)
-    == [(:shape, -95.00), (:length, -29.40), (:classes, -19.00), (:bark, -319.10)]
+  expect price_changes(dispute) == [
+    (:rule(:shape), -95.00),
+    (:rule(:length), -29.40),
+    (:rule(:classes), -19.00),
+    (:rule(:bark), -319.10),
+  ]
 }
 
 test "the only rule that differs gets all the blame" (logs: List<Log>, rule: Rule) {
@@ -27,7 +35,7 @@ test "the only rule that differs gets all the blame" (logs: List<Log>, rule: Rul
   dispute = explain(logs, terms, measuring_order)
   for cause in dispute.rule_causes {
     expect cause.change.price
-      == if cause.rule == rule { dispute.buyer.price - dispute.seller.price } else { 0 }
+      == if cause.swap == :rule(rule) { dispute.buyer.price - dispute.seller.price } else { 0 }
   }
 }
 
@@ -47,7 +55,7 @@ test "the same classes aren't blamed when they're written at greater length" (lo
   var terms = samples.terms()
   terms.seller.classes = Classes { ..terms.buyer.classes, limits: [180, 200, 220, 240] }
   expect explain(logs + [oak], terms, measuring_order).rule_causes[1]
-    == RuleCause { rule: :classes, change: Amount { volume: 0, price: 0 } }
+    == Cause { swap: :rule(:classes), change: Amount { volume: 0, price: 0 } }
 }
 
 fn list_changes(seller: Log?, buyer: Log?) -> List<Kronor> {
@@ -84,21 +92,18 @@ fn rounded(seller: Kronor, by_lists: [Kronor], by_rules: [Kronor]) -> List<Krono
   exact = Dispute {
     seller: priced(seller),
     buyer: priced(seller + by_lists.sum() + by_rules.sum()),
-    list_causes: List.filled_by(by_lists.size, at => ListCause {
-      swap: ListSwap.all[at],
+    list_causes: List.filled_by(by_lists.size, at => Cause {
+      swap: :list(ListSwap.all[at]),
       change: priced(by_lists[at]),
     }),
-    rule_causes: List.filled_by(by_rules.size, at => RuleCause {
-      rule: Rule.all[at],
+    rule_causes: List.filled_by(by_rules.size, at => Cause {
+      swap: :rule(Rule.all[at]),
       change: priced(by_rules[at]),
     }),
   }
 
   whole = exact.in_whole_kronor()
-  [whole.seller.price]
-    + whole.list_causes.map(cause => cause.change.price)
-    + whole.rule_causes.map(cause => cause.change.price)
-    + [whole.buyer.price]
+  [whole.seller.price] + whole.causes().map(cause => cause.change.price) + [whole.buyer.price]
 }
 
 test "in whole kronor, the causes lead from one rounded price to the other" {

@@ -150,7 +150,7 @@ spec fn price_in(row: [Text], precision: Precision) -> Int {
 
 fn cause_rows(dispute: Dispute, precision: Precision) -> List<List<Text>> {
   proved require precision is :ore or dispute.has_no_ore()
-  claim result.size == dispute.list_causes.size + dispute.rule_causes.size + 4
+  claim result.size == dispute.causes().size + 4
   claim shows(
     result[1],
     "By the seller's " + what_is_swapped(dispute),
@@ -158,20 +158,10 @@ fn cause_rows(dispute: Dispute, precision: Precision) -> List<List<Text>> {
     dispute.seller.price,
     precision,
   )
-  claim every at, cause in dispute.list_causes {
+  claim every at, cause in dispute.causes() {
     shows(
       result[at + 2],
-      "  " + cause.swap.title,
-      cause.change.volume,
-      cause.change.price,
-      precision,
-    )
-  }
-
-  claim every at, cause in dispute.rule_causes {
-    shows(
-      result[dispute.list_causes.size + at + 2],
-      "  " + cause.rule.title,
+      "  " + cause.swap.title(),
       cause.change.volume,
       cause.change.price,
       precision,
@@ -204,12 +194,8 @@ fn cause_rows(dispute: Dispute, precision: Precision) -> List<List<Text>> {
       money(dispute.seller.price, precision),
     ],
   ]
-  for cause in dispute.list_causes {
-    rows.push(change_row("  {cause.swap.title}", cause.change, precision))
-  }
-
-  for cause in dispute.rule_causes {
-    rows.push(change_row("  {cause.rule.title}", cause.change, precision))
+  for cause in dispute.causes() {
+    rows.push(change_row("  {cause.swap.title()}", cause.change, precision))
   }
 
   rows.push([

@@ -11,8 +11,7 @@ test "the printed causes add up" (logs: List<loads.Entries>, seller: Rules, buye
   terms = Terms { seller, buyer, prices: samples.prices() }
   load = samples.load(logs, has_two_lists: each(false, true))
   dispute = causes.explain_load(load.logs, load.has_two_lists, terms, causes.measuring_order)
-  changes =
-    dispute.list_causes.map(cause => cause.change) + dispute.rule_causes.map(cause => cause.change)
+  changes = dispute.causes().map(cause => cause.change)
   laid_out = causes_table(dispute, :ore)
   lines = laid_out.lines()
   end = if load.has_two_lists { 10 } else { 5 }

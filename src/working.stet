@@ -154,16 +154,13 @@ fn log_row(load: Load, at: Size, terms: Terms, order: Order, stake: Kronor?) -> 
   var row: List<Text> = [load.ids[at]]
   row += valuation_cells(log.seller, terms.seller, terms.prices, separator)
   row += valuation_cells(log.buyer, terms.buyer, terms.prices, separator)
-  row += dispute.list_causes.map(cause => number_cell(cause.change.price, separator))
-  row += dispute.rule_causes.map(cause => number_cell(cause.change.price, separator))
+  row += dispute.causes().map(cause => number_cell(cause.change.price, separator))
   row.push(number_cell(dispute.buyer.price - dispute.seller.price, separator))
   row.push(if stake is some(amount) { number_cell(amount, separator) } else { "" })
   spec rules_start = first_rule_column(load.has_two_lists)
   prove row.size == rules_start + 6
-  prove row[first_cause_column..rules_start].sum(cell => kronor_in(cell) else 0)
-    == dispute.list_causes.sum(cause => cause.change.price)
-  prove row[rules_start..row.size - 2].sum(cell => kronor_in(cell) else 0)
-    == dispute.rule_causes.sum(cause => cause.change.price)
+  prove row[first_cause_column..row.size - 2].sum(cell => kronor_in(cell) else 0)
+    == dispute.causes().sum(cause => cause.change.price)
   prove (kronor_in(row[seller_column]) else 0) == dispute.seller.price
   prove (kronor_in(row[buyer_column]) else 0) == dispute.buyer.price
   row

@@ -1,6 +1,13 @@
 import ./inputs { LogList }
 import ./samples
 
+fn column_of(swap: causes.Swap) -> Text {
+  match swap {
+    :list(list_swap) => "{list_swap}_kr"
+    :rule(rule) => "{rule}_kr"
+  }
+}
+
 // The proofs stop at the cells, so this reads the file as it's written.
 test "the causes add up along each row, and down each column to the sheet's" (
   logs: List<Entries>,
@@ -12,8 +19,7 @@ test "the causes add up along each row, and down each column to the sheet's" (
   order: Order = [:length, :bark, :shape, :classes]
   load = samples.load(logs, each(false, true), separator)
   dispute = causes.explain_load(load.logs, load.has_two_lists, terms, order)
-  columns = dispute.list_causes.map(cause => (Text("{cause.swap}_kr"), cause.change.price))
-    + dispute.rule_causes.map(cause => (Text("{cause.rule}_kr"), cause.change.price))
+  columns = dispute.causes().map(cause => (column_of(cause.swap), cause.change.price))
 
   var reader = csv.named_reader(text(load, terms, order, []), separator)
   var ids = List<Text>(), sums = List.filled(columns.size, Kronor(0))
