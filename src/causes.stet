@@ -2,7 +2,6 @@
 // buyer's, one part at a time.
 import ./loads { Entries, list_of }
 import ./pricing { CubicMetres, Kronor, PriceList }
-import ./rounding { is_near, is_nearest, is_whole }
 import ./scaling { Log, Rules }
 
 part lemmas/causes
@@ -83,6 +82,25 @@ pub type Dispute {
   // No price is negative, including the one between the lists' swaps and the rules'.
   claim @seller.price >= 0 and @buyer.price >= 0
   claim @buyer.price - @rule_causes.sum(cause => cause.change.price) >= 0
+
+// Whoever makes a dispute has to prove that its causes add up.
+pub fn Dispute.new(
+  seller: Amount,
+  buyer: Amount,
+  take list_causes: List<Cause>,
+  take rule_causes: List<Cause>,
+) -> Dispute {
+  proved require list_causes.sum(cause => cause.change.price)
+      + rule_causes.sum(cause => cause.change.price)
+    == buyer.price - seller.price
+  proved require list_causes.sum(cause => cause.change.volume)
+      + rule_causes.sum(cause => cause.change.volume)
+    == buyer.volume - seller.volume
+  proved require seller.price >= 0 and buyer.price >= 0
+  proved require buyer.price - rule_causes.sum(cause => cause.change.price) >= 0
+
+  Dispute { seller, buyer, list_causes, rule_causes }
+}
 
 // All the causes, in the order of their swaps.
 pub fn Dispute.causes(self) -> List<Cause> {
@@ -379,83 +397,4 @@ pub fn explain_load(logs: [Entries], has_two_lists: Bool, terms: Terms, order: O
   proof uncounted_logs_add_nothing(logs, terms, 0)
   proof uncounted_logs_add_nothing(logs, terms, 5)
   Dispute { ..by_rules, seller, list_causes }
-}
-
-// The price of the buyer's list by the seller's rules, where the lists' causes meet the rules'.
-fn Dispute.price_between(self) -> Kronor {
-  @buyer.price - @rule_causes.sum(cause => cause.change.price)
-}
-
-pub spec fn Dispute.has_no_ore(self) -> Bool {
-  is_whole(@seller.price)
-    and is_whole(@buyer.price)
-    and (@list_causes + @rule_causes).all(cause => is_whole(cause.change.price))
-}
-
-// The dispute with its money in whole kronor. It's still a Dispute, so its causes still add up.
-pub fn Dispute.in_whole_kronor(self) -> Dispute {
-  claim result.has_no_ore()
-  claim is_nearest(result.seller.price, @seller.price) and result.seller.volume == @seller.volume
-  claim is_nearest(result.buyer.price, @buyer.price) and result.buyer.volume == @buyer.volume
-  claim is_near(result.buyer.price - result.seller.price, @buyer.price - @seller.price)
-  claim are_rounded_from(result.causes(), @causes())
-
-  // Each group is rounded by itself, so that the seller's list has no bearing on the rules' causes.
-  claim result.list_causes == causes_adding_up_to(
-    rounding.nearest(@price_between()) - rounding.nearest(@seller.price),
-    @list_causes,
-  )
-  claim result.rule_causes == causes_adding_up_to(
-    rounding.nearest(@buyer.price) - rounding.nearest(@price_between()),
-    @rule_causes,
-  )
-
-  seller = Amount { ..@seller, price: rounding.nearest(@seller.price) }
-  buyer = Amount { ..@buyer, price: rounding.nearest(@buyer.price) }
-  between = rounding.nearest(@price_between())
-  Dispute {
-    seller,
-    buyer,
-    list_causes: causes_adding_up_to(between - seller.price, @list_causes),
-    rule_causes: causes_adding_up_to(buyer.price - between, @rule_causes),
-  }
-}
-
-// Rounds one group of causes, which are at their nearest kronor if those add up to the total.
-fn causes_adding_up_to(total: Kronor, exact: [Cause]) -> List<Cause> {
-  proved require is_near(total, exact.sum(cause => cause.change.price))
-  claim are_rounded_from(result, exact)
-  claim result.sum(cause => cause.change.price) == total
-  claim result.sum(cause => cause.change.volume) == exact.sum(cause => cause.change.volume)
-  claim result.map(cause => cause.change.price)
-    == rounding.adding_up_to(total, exact.map(cause => cause.change.price))
-
-  prices = rounding.adding_up_to(total, exact.map(cause => cause.change.price))
-  var rounded = copy exact
-  for at, price in prices { rounded[at].change.price = price }
-  rounded
-}
-
-spec fn are_rounded_from(rounded: [Cause], exact: [Cause]) -> Bool {
-  rounded.size == exact.size and every at, cause in rounded {
-    cause.swap == exact[at].swap and is_rounding_of(cause.change, exact[at].change)
-  }
-}
-
-// What caused no money is still blamed for none, and no cause changes sides.
-spec fn is_rounding_of(rounded: Amount, exact: Amount) -> Bool {
-  rounded.volume == exact.volume
-    and is_near(rounded.price, exact.price)
-    and (exact.price > 0 or rounded.price <= 0)
-    and (exact.price < 0 or rounded.price >= 0)
-}
-
-pub proof fn rounded_rule_causes_ignore_the_sellers_list(
-  logs: [Entries],
-  terms: Terms,
-  order: Order,
-) {
-  require logs.size <= 20_000_000
-  claim explain_load(logs, true, terms, order).in_whole_kronor().rule_causes
-    == explain(list_of(:buyer, logs), terms, order).in_whole_kronor().rule_causes
 }

@@ -84,39 +84,3 @@ test "a log is worth nothing while its defect is larger than it is" {
   thick = Log { ..oak, top: 717, butt: 765, defect_diameter: 388 }
   expect list_changes(thick, oak) == [0, 0, 0, -708.80, 708.80]
 }
-
-fn priced(price: Kronor) -> Amount { Amount { volume: 0, price } }
-
-// The prices and causes in whole kronor, from the top of the sheet's table down.
-fn rounded(seller: Kronor, by_lists: [Kronor], by_rules: [Kronor]) -> List<Kronor> {
-  exact = Dispute {
-    seller: priced(seller),
-    buyer: priced(seller + by_lists.sum() + by_rules.sum()),
-    list_causes: List.filled_by(by_lists.size, at => Cause {
-      swap: :list(ListSwap.all[at]),
-      change: priced(by_lists[at]),
-    }),
-    rule_causes: List.filled_by(by_rules.size, at => Cause {
-      swap: :rule(Rule.all[at]),
-      change: priced(by_rules[at]),
-    }),
-  }
-
-  whole = exact.in_whole_kronor()
-  [whole.seller.price] + whole.causes().map(cause => cause.change.price) + [whole.buyer.price]
-}
-
-test "in whole kronor, the causes lead from one rounded price to the other" {
-  expect rounded(708.80, [], [-371.00, -15.10, -15.40, -61.00]) == [709, -371, -15, -16, -61, 246]
-  expect rounded(100.49, [], [0, 0, 0.01, 0]) == [100, 0, 0, 1, 0, 101]
-  expect rounded(100.50, [], [0, 0, 0.99, 0]) == [101, 0, 0, 0, 0, 101]
-}
-
-test "in whole kronor, the seller's list doesn't alter the rules' causes" {
-  by_rules: List<Kronor> = [-10.40, -10.30, 0, 0]
-  expect rounded(100, [], by_rules) == [100, -11, -10, 0, 0, 79]
-  expect rounded(88.80, [0, 5.60, 5.60, 0, 0], by_rules) == [89, 0, 5, 6, 0, 0, -11, -10, 0, 0, 79]
-
-  // The nearest kronor would add up here, but bark would then be -10.
-  expect rounded(89.30, [0, 5.40, 5.30, 0, 0], by_rules) == [89, 0, 6, 5, 0, 0, -11, -10, 0, 0, 79]
-}

@@ -48,11 +48,12 @@ pub fn text(
 
 // The causes have to add up as they're printed, so they can't be rounded a cell at a time.
 fn as_shown(dispute: Dispute, precision: Precision) -> Dispute {
-  claim result == if precision is :whole_kronor { dispute.in_whole_kronor() } else { dispute }
+  claim result
+    == if precision is :whole_kronor { rounding.in_whole_kronor(dispute) } else { dispute }
 
   match precision {
     :ore => dispute
-    :whole_kronor => dispute.in_whole_kronor()
+    :whole_kronor => rounding.in_whole_kronor(dispute)
   }
 }
 
@@ -84,7 +85,7 @@ fn describe(rules: Rules, rule: Rule) -> Text {
 }
 
 fn causes_table(dispute: Dispute, precision: Precision) -> Text {
-  proved require precision is :ore or dispute.has_no_ore()
+  proved require precision is :ore or rounding.has_no_ore(dispute)
   claim result == unicode.format_table(cause_rows(dispute, precision), [:left, :right, :right])
 
   unicode.format_table(cause_rows(dispute, precision), [:left, :right, :right])
@@ -149,7 +150,7 @@ spec fn price_in(row: [Text], precision: Precision) -> Int {
 }
 
 fn cause_rows(dispute: Dispute, precision: Precision) -> List<List<Text>> {
-  proved require precision is :ore or dispute.has_no_ore()
+  proved require precision is :ore or rounding.has_no_ore(dispute)
   claim result.size == dispute.causes().size + 4
   claim shows(
     result[1],
