@@ -1,7 +1,8 @@
 // Explains the difference between two prices, by swapping the seller's list and rules for the
 // buyer's, one part at a time.
+import ./amounts { Amount, amount_of, is_total, total, total_price, total_volume }
 import ./loads { Entries, list_of }
-import ./pricing { CubicMetres, Kronor, PriceList }
+import ./pricing { Kronor, PriceList }
 import ./scaling { Log, Rules }
 
 part lemmas/causes
@@ -49,8 +50,6 @@ pub fn read_order(names: Str) -> Order? {
   for name in names.split(',') { rules.push(try Rule.from_name(name.trim())) }
   if is_order(rules) { rules } else { none }
 }
-
-pub data Amount { volume: CubicMetres, price: Kronor }
 
 // One step from the seller's price toward the buyer's.
 pub type Swap = list(ListSwap) | rule(Rule)
@@ -109,53 +108,6 @@ pub fn Dispute.causes(self) -> List<Cause> {
   claim result.sum(cause => cause.change.volume) == @buyer.volume - @seller.volume
 
   @list_causes + @rule_causes
-}
-
-// The logs' total doesn't fit in a number.
-pub data TooLarge {}
-
-pub fn Amount.minus(self, other: Amount) -> Amount {
-  Amount { volume: @volume - other.volume, price: @price - other.price }
-}
-
-fn amount_of(log: Log, rules: Rules, prices: PriceList) -> Amount {
-  require prices.covers(rules)
-  claim result.volume == pricing.value(log, rules, prices).volume
-  claim result.price == pricing.value(log, rules, prices).price
-
-  valuation = pricing.value(log, rules, prices)
-  Amount { volume: valuation.volume, price: valuation.price }
-}
-
-fn total(logs: [Log], rules: Rules, prices: PriceList) -> Amount {
-  require prices.covers(rules)
-  claim if succeeds { is_total(result, logs, rules, prices) }
-  claim if succeeds { result.volume >= 0 and result.price >= 0 }
-  claim if logs.size <= 20_000_000 { succeeds }
-
-  var sum = Amount { volume: 0, price: 0 }
-  for at, log in logs {
-    invariant sum.volume.units <= at * 40_000_000 and sum.price.units <= at * 400_000_000_000
-
-    amount = amount_of(log, rules, prices)
-    sum.volume = sum.volume.checked_add(amount.volume) else fail TooLarge {}
-    sum.price = sum.price.checked_add(amount.price) else fail TooLarge {}
-  }
-
-  sum
-}
-
-spec fn total_volume(logs: [Log], rules: Rules, prices: PriceList) -> CubicMetres {
-  logs.sum(log => amount_of(log, rules, prices).volume)
-}
-
-spec fn total_price(logs: [Log], rules: Rules, prices: PriceList) -> Kronor {
-  logs.sum(log => amount_of(log, rules, prices).price)
-}
-
-spec fn is_total(amount: Amount, logs: [Log], rules: Rules, prices: PriceList) -> Bool {
-  amount.volume == total_volume(logs, rules, prices)
-    and amount.price == total_price(logs, rules, prices)
 }
 
 // The buyer's version of each swapped rule, and the seller's of the others.

@@ -2,6 +2,7 @@
 import cli
 import io
 import system
+import ./amounts
 import ./causes { Order, Terms }
 import ./inputs
 import ./loads { Load }
@@ -141,7 +142,7 @@ fn main() -> u8 {
   output = report(options, order) catch e {
     message = match e {
       BadInput(bad) => bad.message
-      causes.TooLarge(_) => "the logs' total is too large to add up"
+      amounts.TooLarge(_) => "the logs' total is too large to add up"
     }
 
     return io.report(1, "logdispute: {system.unquoted_line(message)}")

@@ -1,5 +1,6 @@
 // Rounds money to whole kronor: one amount, several that have to add up, or a whole dispute.
-import ./causes { Amount, Cause, Dispute, Order, Terms }
+import ./amounts { Amount }
+import ./causes { Cause, Dispute, Order, Terms }
 import ./loads { Entries, list_of }
 import ./pricing { Kronor }
 

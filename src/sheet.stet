@@ -1,6 +1,7 @@
 // The dispute sheet, as text to print and put in front of both parties.
 import unicode
-import ./causes { Amount, Dispute, Rule, Terms }
+import ./amounts { Amount }
+import ./causes { Dispute, Rule, Terms }
 import ./disagreements { Disagreement, Figure }
 import ./loads { Load }
 import ./pricing { CubicMetres, Kronor }

@@ -1,6 +1,8 @@
 // Lemmas for the proofs in sheet.stet.
 part of sheet
 
+import ../amounts
+
 proof fn joining_keeps_each_section(sections: [Text]) {
   claim every section in sections { sections.join("\n").contains(section) }
 
