@@ -1,5 +1,6 @@
 // Finds the logs whose two entries the measuring error can't explain.
 import ./causes { ListSwap, Terms }
+import ./list_swaps
 import ./loads { Entries }
 import ./pricing { Kronor }
 import ./remeasure { MeasuringError }
@@ -86,7 +87,7 @@ pub fn find(logs: [Entries], terms: Terms, error: MeasuringError) -> List<Disagr
   claim every found in result {
     found.figures == disputed_figures(logs[found.at], error)
       and found.amount
-        == ListSwap.all.sum(swap => causes.list_share(logs[found.at], terms, swap).price)
+        == ListSwap.all.sum(swap => list_swaps.share(logs[found.at], terms, swap).price)
   }
 
   claim every i in 1..result.size { result[i - 1].comes_before(result[i]) }
@@ -95,7 +96,7 @@ pub fn find(logs: [Entries], terms: Terms, error: MeasuringError) -> List<Disagr
   for at, log in logs {
     figures = disputed_figures(log, error)
     if figures.size > 0 {
-      found.push(Disagreement { at, figures, amount: causes.share_of_lists(log, terms) })
+      found.push(Disagreement { at, figures, amount: list_swaps.share_of_lists(log, terms) })
     }
   }
 

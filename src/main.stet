@@ -5,6 +5,7 @@ import system
 import ./amounts
 import ./causes { Order, Terms }
 import ./inputs
+import ./list_swaps
 import ./loads { Load }
 import ./remeasure { MeasuringError }
 import ./scaling { Centimetres, Millimetres }
@@ -88,7 +89,7 @@ fn report(options: Options, order: Order) -> Text {
     were_read(load, terms, options)
       and error == options.error()
       and marks == remeasure.marks(load.logs, terms, error)
-      and dispute == causes.explain_load(load.logs, load.has_two_lists, terms, order)
+      and dispute == list_swaps.explain_lists_and_rules(load.logs, load.has_two_lists, terms, order)
       and (precision is :whole_kronor) == options.whole_kronor
   }
 
@@ -115,7 +116,7 @@ fn report(options: Options, order: Order) -> Text {
 
   marks = remeasure.marks(load.logs, terms, error)
   if options.csv { return working.text(load, terms, order, marks) }
-  dispute = causes.explain_load(load.logs, load.has_two_lists, terms, order)
+  dispute = list_swaps.explain_lists_and_rules(load.logs, load.has_two_lists, terms, order)
   precision: sheet.Precision = if options.whole_kronor { :whole_kronor } else { :ore }
   sheet.text(load, terms, dispute, error, marks, precision)
 }

@@ -1,6 +1,7 @@
 // Rounds money to whole kronor: one amount, several that have to add up, or a whole dispute.
 import ./amounts { Amount }
 import ./causes { Cause, Dispute, Order, Terms }
+import ./list_swaps
 import ./loads { Entries, list_of }
 import ./pricing { Kronor }
 
@@ -130,6 +131,6 @@ pub proof fn rounded_rule_causes_ignore_the_sellers_list(
   order: Order,
 ) {
   require logs.size <= 20_000_000
-  claim in_whole_kronor(causes.explain_load(logs, true, terms, order)).rule_causes
+  claim in_whole_kronor(list_swaps.explain_lists_and_rules(logs, true, terms, order)).rule_causes
     == in_whole_kronor(causes.explain(list_of(:buyer, logs), terms, order)).rule_causes
 }

@@ -2,6 +2,7 @@
 import csv
 import unicode
 import ./causes { ListSwap, Order, Terms }
+import ./list_swaps
 import ./loads { Entries, Load }
 import ./pricing { Kronor, PriceList }
 import ./remeasure { Mark }
@@ -90,7 +91,7 @@ spec fn shows(row: [Text], load: Load, position: Int, terms: Terms, order: Order
     and shows_price(row[1..seller_column + 1], log.seller, terms.seller, terms.prices)
     and shows_price(row[seller_column + 1..buyer_column + 1], log.buyer, terms.buyer, terms.prices)
     and (not load.has_two_lists or every at, swap in ListSwap.all {
-      kronor_in(row[first_cause_column + at]) == causes.list_share(log, terms, swap).price
+      kronor_in(row[first_cause_column + at]) == list_swaps.share(log, terms, swap).price
     })
     and every at in 0..4 {
       kronor_in(row[first_rule_column(load.has_two_lists) + at])
@@ -139,7 +140,7 @@ fn log_row(load: Load, at: Size, terms: Terms, order: Order, stake: Kronor?) -> 
   }
 
   (log, separator) = (load.logs[at], load.separator)
-  dispute = causes.explain_load([log], load.has_two_lists, terms, order)
+  dispute = list_swaps.explain_lists_and_rules([log], load.has_two_lists, terms, order)
   proof one_log_is_listed_or_not(log)
   prove dispute.seller.price == price_of(log.seller, terms.seller, terms.prices) by {
     cases log.seller

@@ -18,7 +18,7 @@ test "the causes add up along each row, and down each column to the sheet's" (
   terms = Terms { seller, buyer, prices: samples.prices() }
   order: Order = [:length, :bark, :shape, :classes]
   load = samples.load(logs, each(false, true), separator)
-  dispute = causes.explain_load(load.logs, load.has_two_lists, terms, order)
+  dispute = list_swaps.explain_lists_and_rules(load.logs, load.has_two_lists, terms, order)
   columns = dispute.causes().map(cause => (column_of(cause.swap), cause.change.price))
 
   var reader = csv.named_reader(text(load, terms, order, []), separator)
