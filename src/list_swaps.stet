@@ -1,8 +1,9 @@
 // Swaps the seller's list for the buyer's, one part at a time, ahead of the rules.
 import ./amounts { Amount, amount_of, is_total, total, total_price, total_volume }
-import ./causes { Cause, Dispute, ListSwap, Order, Terms }
+import ./causes { Cause, Dispute, ListSwap, Terms }
 import ./loads { Entries, list_of }
 import ./pricing { Kronor }
+import ./rule_swaps { Order }
 import ./scaling { Log }
 
 part lemmas/list_swaps
@@ -115,7 +116,7 @@ pub fn explain_lists_and_rules(
 
   // The seller's list has no bearing on the rules' causes.
   claim if succeeds {
-    result.rule_causes == causes.explain(list_of(:buyer, logs), terms, order).rule_causes
+    result.rule_causes == rule_swaps.explain_rules(list_of(:buyer, logs), terms, order).rule_causes
   }
 
   claim if succeeds {
@@ -130,7 +131,7 @@ pub fn explain_lists_and_rules(
     }
   }
 
-  by_rules = causes.explain(list_of(:buyer, logs), terms, order)
+  by_rules = rule_swaps.explain_rules(list_of(:buyer, logs), terms, order)
   if not has_two_lists { return by_rules }
 
   seller = mixed_total(logs, terms, 0)

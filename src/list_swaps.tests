@@ -5,7 +5,7 @@ fn list_changes(seller: Log?, buyer: Log?) -> List<Kronor> {
     [Entries { seller, buyer }],
     true,
     samples.terms(),
-    causes.measuring_order,
+    rule_swaps.measuring_order,
   )
   dispute.list_causes.map(cause => cause.change.price)
 }

@@ -3,11 +3,12 @@ import cli
 import io
 import system
 import ./amounts
-import ./causes { Order, Terms }
+import ./causes { Terms }
 import ./inputs
 import ./list_swaps
 import ./loads { Load }
 import ./remeasure { MeasuringError }
+import ./rule_swaps { Order }
 import ./scaling { Centimetres, Millimetres }
 import ./sheet
 import ./tables
@@ -36,8 +37,8 @@ Options is cli.Cli {
 
 // Returns none if --order isn't an order.
 fn Options.swap_order(self) -> Order? {
-  names = @order else return causes.measuring_order
-  causes.read_order(names)
+  names = @order else return rule_swaps.measuring_order
+  rule_swaps.read_order(names)
 }
 
 data BadInput { message: Text }

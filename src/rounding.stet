@@ -1,9 +1,10 @@
 // Rounds money to whole kronor: one amount, several that have to add up, or a whole dispute.
 import ./amounts { Amount }
-import ./causes { Cause, Dispute, Order, Terms }
+import ./causes { Cause, Dispute, Terms }
 import ./list_swaps
 import ./loads { Entries, list_of }
 import ./pricing { Kronor }
+import ./rule_swaps { Order }
 
 part lemmas/rounding
 
@@ -132,5 +133,5 @@ pub proof fn rounded_rule_causes_ignore_the_sellers_list(
 ) {
   require logs.size <= 20_000_000
   claim in_whole_kronor(list_swaps.explain_lists_and_rules(logs, true, terms, order)).rule_causes
-    == in_whole_kronor(causes.explain(list_of(:buyer, logs), terms, order)).rule_causes
+    == in_whole_kronor(rule_swaps.explain_rules(list_of(:buyer, logs), terms, order)).rule_causes
 }

@@ -1,4 +1,5 @@
 import ./list_swaps
+import ./rule_swaps
 import ./samples
 
 // The number at the end of the line, or `from_end` words before it.
@@ -11,8 +12,9 @@ fn printed<D: Decimal>(line: Str, from_end: Int) -> D {
 test "the printed causes add up" (logs: List<loads.Entries>, seller: Rules, buyer: Rules) {
   terms = Terms { seller, buyer, prices: samples.prices() }
   load = samples.load(logs, has_two_lists: each(false, true))
-  dispute =
-    list_swaps.explain_lists_and_rules(load.logs, load.has_two_lists, terms, causes.measuring_order)
+  dispute = list_swaps.explain_lists_and_rules(
+    load.logs, load.has_two_lists, terms, rule_swaps.measuring_order,
+  )
   changes = dispute.causes().map(cause => cause.change)
   laid_out = causes_table(dispute, :ore)
   lines = laid_out.lines()

@@ -1,11 +1,12 @@
 // The working behind the sheet, as a spreadsheet with a row for each log.
 import csv
 import unicode
-import ./causes { ListSwap, Order, Terms }
+import ./causes { ListSwap, Terms }
 import ./list_swaps
 import ./loads { Entries, Load }
 import ./pricing { Kronor, PriceList }
 import ./remeasure { Mark }
+import ./rule_swaps { Order }
 import ./scaling { Log, Rules }
 import ./tables
 
@@ -95,7 +96,7 @@ spec fn shows(row: [Text], load: Load, position: Int, terms: Terms, order: Order
     })
     and every at in 0..4 {
       kronor_in(row[first_rule_column(load.has_two_lists) + at])
-        == if log.buyer is some(buyers) { causes.share(buyers, terms, order, at) } else { 0 }
+        == if log.buyer is some(buyers) { rule_swaps.share(buyers, terms, order, at) } else { 0 }
     }
 }
 
@@ -149,7 +150,7 @@ fn log_row(load: Load, at: Size, terms: Terms, order: Order, stake: Kronor?) -> 
   prove dispute.buyer.price == price_of(log.buyer, terms.buyer, terms.prices) by { cases log.buyer }
   prove every step, cause in dispute.rule_causes {
     cause.change.price
-      == if log.buyer is some(buyers) { causes.share(buyers, terms, order, step) } else { 0 }
+      == if log.buyer is some(buyers) { rule_swaps.share(buyers, terms, order, step) } else { 0 }
   }
 
   var row: List<Text> = [load.ids[at]]

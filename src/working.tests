@@ -39,7 +39,7 @@ test "the causes add up along each row, and down each column to the sheet's" (
 fn printed_ids(ids: List<Text>) -> List<Text> {
   load =
     loads.of_one_list(LogList { ids, logs: List.filled(ids.size, samples.oak), separator: ';' })
-  rows = csv.rows(text(load, samples.terms(), causes.measuring_order, []), ';')
+  rows = csv.rows(text(load, samples.terms(), rule_swaps.measuring_order, []), ';')
   rows[1..].map(row => row[0])
 }
 

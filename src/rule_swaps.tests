@@ -8,7 +8,7 @@ fn price_changes(dispute: Dispute) -> List<(Swap, Kronor)> {
 test "each cause is what one more swap changes" {
   // The buyer's bark drops the log below 300 mm, where the rate halves. The volumes along the way
   // are 0.3544, 0.3378, 0.3227, 0.3073 and 0.2463 m³.
-  dispute = explain([oak], samples.terms(), measuring_order)
+  dispute = explain_rules([oak], samples.terms(), measuring_order)
   expect dispute.seller == Amount { volume: 0.3544, price: 708.80 }
   expect dispute.buyer == Amount { volume: 0.2463, price: 246.30 }
   expect price_changes(dispute) == [
@@ -20,7 +20,7 @@ test "each cause is what one more swap changes" {
 }
 
 test "another order moves money between the causes" {
-  dispute = explain([oak], samples.terms(), [:shape, :length, :classes, :bark])
+  dispute = explain_rules([oak], samples.terms(), [:shape, :length, :classes, :bark])
   expect dispute.buyer.price == 246.30
   expect price_changes(dispute) == [
     (:rule(:shape), -95.00),
@@ -31,8 +31,8 @@ test "another order moves money between the causes" {
 }
 
 test "the only rule that differs gets all the blame" (logs: List<Log>, rule: Rule) {
-  terms = Terms { ..samples.terms(), buyer: samples.terms().mixed([rule]) }
-  dispute = explain(logs, terms, measuring_order)
+  terms = Terms { ..samples.terms(), buyer: mixed_rules(samples.terms(), [rule]) }
+  dispute = explain_rules(logs, terms, measuring_order)
   for cause in dispute.rule_causes {
     expect cause.change.price
       == if cause.swap == :rule(rule) { dispute.buyer.price - dispute.seller.price } else { 0 }
@@ -45,15 +45,15 @@ test "a load's causes are the sums of its logs' causes" (
   buyer: Rules,
 ) {
   terms = Terms { seller, buyer, prices: samples.prices() }
-  for at, cause in explain(logs, terms, measuring_order).rule_causes {
+  for at, cause in explain_rules(logs, terms, measuring_order).rule_causes {
     expect cause.change.price
-      == logs.sum(log => explain([log], terms, measuring_order).rule_causes[at].change.price)
+      == logs.sum(log => explain_rules([log], terms, measuring_order).rule_causes[at].change.price)
   }
 }
 
 test "the same classes aren't blamed when they're written at greater length" (logs: List<Log>) {
   var terms = samples.terms()
   terms.seller.classes = Classes { ..terms.buyer.classes, limits: [180, 200, 220, 240] }
-  expect explain(logs + [oak], terms, measuring_order).rule_causes[1]
+  expect explain_rules(logs + [oak], terms, measuring_order).rule_causes[1]
     == Cause { swap: :rule(:classes), change: Amount { volume: 0, price: 0 } }
 }
