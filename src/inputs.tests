@@ -1,19 +1,7 @@
-import ./samples { logs_header, prices_file, rules_file }
-
-fn said(problem: Problem) -> Text { "{problem.line else 0}: {problem.message}" }
+import ./samples { damaged, logs_header, said }
 
 fn logs_problem(rows: Str) -> Text {
   _ = read_logs(logs_header + rows) catch e { return said(e) }
-  "accepted"
-}
-
-fn rules_problem(right: Str, wrong: Str) -> Text {
-  _ = read_rules(rules_file.replace(right, wrong)) catch e { return said(e) }
-  "accepted"
-}
-
-fn prices_problem(rows: Str) -> Text {
-  _ = read_prices("from_mm,kr_per_m3\n{rows}", read_rules(rules_file)) catch e { return said(e) }
   "accepted"
 }
 
@@ -167,51 +155,7 @@ test "a log that can't be right is refused" {
     == `2: defect_mm must be a whole number from 0 to 317, but is "318"`
 }
 
-test "each party gets its own column's rules" {
-  expect read_rules(rules_file) == BothRules { seller: samples.seller(), buyer: samples.buyer() }
-}
-
-test "a rule that's missing, repeated, unknown or out of range is refused" {
-  expect rules_problem("bark_mm,4,6", "") == "0: there's no row for bark_mm"
-  expect rules_problem("bark_percent", "bark_mm") == "3: bark_mm is already on line 2"
-  expect rules_problem("shape", "form")
-    .starts_with("9: rule must be one of bark_mm, bark_percent, ")
-  expect rules_problem("3,4", "3,101")
-    == `3: the buyer's bark_percent must be a number from 0 to 100 with at most two decimals, but is "101"`
-  expect rules_problem("10,30", "0,30")
-    == `7: the seller's length_step_cm must be a whole number from 1 to 5000, but is "0"`
-  expect rules_problem("cone", "") == "9: the seller's shape must be cylinder or cone, but is empty"
-  expect rules_problem("middle", "top").starts_with("5: the seller's paid_diameter must be ")
-  expect rules_problem("180 200", each("", "180", "200 180", "180 180"))
-    .starts_with("4: the buyer's class_limits_mm must be two or more rising diameters")
-  expect rules_problem("180 200", "180 x").starts_with("4: each of the buyer's class_limits_mm ")
-}
-
-test "prices may come in any order" {
-  rules = read_rules(rules_file)
-  expect read_prices(prices_file, rules) == samples.prices()
-  expect read_prices("from_mm;kr_per_m3\n300;2000,00\n0;1000\n", rules) == samples.prices()
-}
-
-test "each class has exactly one price" {
-  expect prices_problem("180,900") == "accepted"
-  expect prices_problem(each("", "181,900"))
-    == "0: there's no price for the class that starts at 180 mm"
-  expect prices_problem("180,900\n180,950") == "3: 180 mm already has a price on line 2"
-}
-
-fn damaged(text: Str, position: u16, new_byte: u8?) -> List<u8> {
-  var bytes = copy text.bytes
-  at = Int(position) % bytes.size
-  if new_byte is some(byte) { bytes[at] = byte } else { bytes.truncate(at) }
-  bytes
-}
-
 test "a damaged file is read or refused, with no panic" (position: u16, new_byte: u8?) {
-  rules = read_rules(rules_file)
-  _ = read_logs(
-    damaged(logs_header + "A,428,317,365,30,10\n", position, new_byte)
-  ) catch Problem(_) {}
-  _ = read_rules(damaged(rules_file, position, new_byte)) catch Problem(_) {}
-  _ = read_prices(damaged(prices_file, position, new_byte), rules) catch Problem(_) {}
+  logs = logs_header + "A,428,317,365,30,10\n"
+  _ = read_logs(damaged(logs, position, new_byte)) catch Problem(_) {}
 }

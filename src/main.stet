@@ -7,7 +7,9 @@ import ./causes { Terms }
 import ./inputs
 import ./list_swaps
 import ./loads { Load }
+import ./price_input
 import ./remeasure { MeasuringError }
+import ./rule_input
 import ./rule_swaps { Order }
 import ./scaling { Centimetres, Millimetres }
 import ./sheet
@@ -74,10 +76,10 @@ spec fn is_from_lists(load: Load, options: Options) -> Bool {
 // Whether these are the logs, the rules and the prices that were read.
 spec fn were_read(load: Load, terms: Terms, options: Options) -> Bool {
   is_from_lists(load, options)
-    and (last inputs.read_rules returned rules
+    and (last rule_input.read_rules returned rules
       and rules.seller == terms.seller
       and rules.buyer == terms.buyer)
-    and (last inputs.read_prices returned prices and prices == terms.prices)
+    and (last price_input.read_prices returned prices and prices == terms.prices)
 }
 
 spec fn Options.error(self) -> MeasuringError {
@@ -109,8 +111,8 @@ fn report(options: Options, order: Order) -> Text {
   }
 
   list = read_file(options.logs, bytes => inputs.read_logs(bytes))
-  rules = read_file(options.rules, bytes => inputs.read_rules(bytes))
-  prices = read_file(options.prices, bytes => inputs.read_prices(bytes, rules))
+  rules = read_file(options.rules, bytes => rule_input.read_rules(bytes))
+  prices = read_file(options.prices, bytes => price_input.read_prices(bytes, rules))
   load = read_load(list, options.seller_logs)
   terms = Terms { seller: rules.seller, buyer: rules.buyer, prices }
   error = MeasuringError { length: options.length_error, diameter: options.diameter_error }

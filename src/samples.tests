@@ -1,10 +1,11 @@
-// Rules, prices and logs that several modules' tests share.
+// Rules, prices, logs and files that several modules' tests share.
 import csv
 import ./causes { Terms }
 import ./inputs { LogList }
 import ./loads { Entries, Load, Party }
 import ./pricing { PriceList, PriceRow }
 import ./scaling { Bark, Classes, Lengths, Log, Rules }
+import ./tables { Problem }
 
 pub fn buyer() -> Rules {
   Rules {
@@ -98,3 +99,14 @@ pub const sellers_rows = """
   L2,353,269,303,,
   L1,436,325,366,,
   """
+
+// A problem as "LINE: MESSAGE", with 0 for a problem that has no line.
+pub fn said(problem: Problem) -> Text { "{problem.line else 0}: {problem.message}" }
+
+// The text with one byte replaced, or with no new byte, cut short there.
+pub fn damaged(text: Str, position: u16, new_byte: u8?) -> List<u8> {
+  var bytes = copy text.bytes
+  at = Int(position) % bytes.size
+  if new_byte is some(byte) { bytes[at] = byte } else { bytes.truncate(at) }
+  bytes
+}
