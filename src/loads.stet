@@ -1,6 +1,7 @@
 // The load: each log that either party lists, with both parties' figures for it.
 import csv
-import ./inputs { LogList, are_distinct, as_seen, is_same_id }
+import ./log_ids { are_distinct, as_seen, is_same_id }
+import ./log_input { LogList }
 import ./scaling { Log }
 import ./tables { Problem }
 

@@ -4,9 +4,10 @@ import io
 import system
 import ./amounts
 import ./causes { Terms }
-import ./inputs
 import ./list_swaps
 import ./loads { Load }
+import ./log_ids
+import ./log_input
 import ./price_input
 import ./remeasure { MeasuringError }
 import ./rule_input
@@ -53,16 +54,16 @@ fn read_file<T: Owned>(file: cli.File, parse: fn([u8]) -> T fails tables.Problem
   }
 }
 
-fn read_load(take buyers: inputs.LogList, sellers_file: cli.File?) -> Load {
-  proved require inputs.are_distinct(buyers.ids)
+fn read_load(take buyers: log_input.LogList, sellers_file: cli.File?) -> Load {
+  proved require log_ids.are_distinct(buyers.ids)
 
   file = sellers_file else return loads.of_one_list(buyers)
-  read_file(file, bytes => loads.matched(buyers, inputs.read_logs(bytes)))
+  read_file(file, bytes => loads.matched(buyers, log_input.read_logs(bytes)))
 }
 
 // Whether the load is made of the lists that were read. The buyer's is read first.
 spec fn is_from_lists(load: Load, options: Options) -> Bool {
-  readings = inputs.read_logs.calls
+  readings = log_input.read_logs.calls
   if options.seller_logs is none {
     readings.size == 1 and readings[0].result is some(list) and load.is_just(list)
   } else {
@@ -110,7 +111,7 @@ fn report(options: Options, order: Order) -> Text {
     }
   }
 
-  list = read_file(options.logs, bytes => inputs.read_logs(bytes))
+  list = read_file(options.logs, bytes => log_input.read_logs(bytes))
   rules = read_file(options.rules, bytes => rule_input.read_rules(bytes))
   prices = read_file(options.prices, bytes => price_input.read_prices(bytes, rules))
   load = read_load(list, options.seller_logs)

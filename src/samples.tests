@@ -1,8 +1,8 @@
 // Rules, prices, logs and files that several modules' tests share.
 import csv
 import ./causes { Terms }
-import ./inputs { LogList }
 import ./loads { Entries, Load, Party }
+import ./log_input { LogList }
 import ./pricing { PriceList, PriceRow }
 import ./scaling { Bark, Classes, Lengths, Log, Rules }
 import ./tables { Problem }

@@ -1,4 +1,4 @@
-import ./inputs { LogList }
+import ./log_input { LogList }
 import ./samples
 
 fn column_of(swap: causes.Swap) -> Text {

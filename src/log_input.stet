@@ -1,10 +1,10 @@
 // Reads a list of logs, the buyer's or the seller's.
 import csv
-import unicode
+import ./log_ids { are_distinct, as_seen }
 import ./scaling { Log, max_measure }
 import ./tables { Cell, Problem }
 
-part lemmas/inputs
+part lemmas/log_input
 
 // One file's logs. Each log's id is at the log's position.
 pub data LogList { ids: List<Text>, logs: List<Log>, separator: csv.Separator }
@@ -25,7 +25,7 @@ pub fn read_logs(bytes: [u8]) -> LogList {
   // If there's no other mistake, a list is refused just when it has a row of totals, at that row.
   claim if tables.read(bytes, log_columns) returns file and are_valid_logs(file.rows) {
     if fails Problem(problem) {
-      any at, row in file.rows { is_total(file.rows, at) and problem.line == row.line }
+      any at, row in file.rows { is_totals_row(file.rows, at) and problem.line == row.line }
     } else {
       succeeds
     }
@@ -33,12 +33,12 @@ pub fn read_logs(bytes: [u8]) -> LogList {
 
   claim if succeeds {
     tables.read(bytes, log_columns) returns file
-      and every at in 0..file.rows.size { not is_total(file.rows, at) }
+      and every at in 0..file.rows.size { not is_totals_row(file.rows, at) }
   }
 
   file = tables.read(bytes, log_columns)
-  list = list_of(file)
-  refuse_total(list, file.rows)
+  list = read_each_row(file)
+  refuse_totals_row(list, file.rows)
   list
 }
 
@@ -46,24 +46,6 @@ pub fn read_logs(bytes: [u8]) -> LogList {
 spec fn LogList.is_from(self, rows: [tables.Row]) -> Bool {
   @logs.size == rows.size and every at, row in rows {
     row.cells.get("id") == @ids[at] and has_figures(@logs[at], row) and is_possible(@logs[at])
-  }
-}
-
-// An id as a reader sees it, with nothing invisible, and one way to write a letter or a space.
-pub fn as_seen(id: Str) -> Text {
-  var visible = ""
-  for char in id.chars {
-    if not unicode.is_default_ignorable(char) { visible.push_char(char) }
-  }
-
-  unicode.nfc(unicode.words(visible).join(" "))
-}
-
-pub spec fn is_same_id(id: Str, other: Str) -> Bool { as_seen(id) == as_seen(other) }
-
-pub spec fn are_distinct(ids: [Text]) -> Bool {
-  every at, id in ids {
-    every earlier in 0..at { not is_same_id(ids[earlier], id) }
   }
 }
 
@@ -81,7 +63,7 @@ spec fn are_valid_logs(rows: [tables.Row]) -> Bool {
 }
 
 // Whether the row at this position is the total of two or more others.
-spec fn is_total(rows: [tables.Row], at: Int) -> Bool {
+spec fn is_totals_row(rows: [tables.Row], at: Int) -> Bool {
   rows.size >= 3
     and is_sum_of_others(rows, at, "length_cm")
     and is_sum_of_others(rows, at, "top_mm")
@@ -94,7 +76,7 @@ spec fn is_sum_of_others(rows: [tables.Row], at: Int, column: Str) -> Bool {
       == (rows[..at] + rows[at + 1..]).sum(row => row.number(column) else 0)
 }
 
-fn list_of(file: tables.Table) -> LogList {
+fn read_each_row(file: tables.Table) -> LogList {
   claim if succeeds { result.is_from(file.rows) and have_own_ids(file.rows) }
   claim if succeeds { are_distinct(result.ids) }
   claim if are_valid_logs(file.rows) { succeeds }
@@ -127,12 +109,12 @@ fn list_of(file: tables.Table) -> LogList {
 }
 
 // A row that equals the sum of the others is half the sum of them all.
-fn refuse_total(list: LogList, rows: [tables.Row]) {
+fn refuse_totals_row(list: LogList, rows: [tables.Row]) {
   proved require list.is_from(rows)
   claim if fails Problem(problem) {
-    any at, row in rows { is_total(rows, at) and problem.line == row.line }
+    any at, row in rows { is_totals_row(rows, at) and problem.line == row.line }
   } else {
-    every at in 0..rows.size { not is_total(rows, at) }
+    every at in 0..rows.size { not is_totals_row(rows, at) }
   }
 
   if rows.size < 3 { return }
@@ -140,7 +122,7 @@ fn refuse_total(list: LogList, rows: [tables.Row]) {
   tops = list.logs.sum(log => log.top)
   butts = list.logs.sum(log => log.butt)
   for at, log in list.logs {
-    invariant every i in 0..at { not is_total(rows, i) }
+    invariant every i in 0..at { not is_totals_row(rows, i) }
 
     proof a_total_is_half_of_each_sum(list, rows, at)
     if 2 * log.length == lengths and 2 * log.top == tops and 2 * log.butt == butts {

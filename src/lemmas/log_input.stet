@@ -1,9 +1,9 @@
-// Lemmas for the proofs in inputs.stet.
-part of inputs
+// Lemmas for the proofs in log_input.stet.
+part of log_input
 
 proof fn a_total_is_half_of_each_sum(list: LogList, rows: [tables.Row], at: Int) {
   require list.is_from(rows) and rows.size >= 3 and 0 <= at < rows.size
-  claim is_total(rows, at)
+  claim is_totals_row(rows, at)
     == (2 * list.logs[at].length == list.logs.sum(log => log.length)
       and 2 * list.logs[at].top == list.logs.sum(log => log.top)
       and 2 * list.logs[at].butt == list.logs.sum(log => log.butt))
