@@ -14,26 +14,17 @@ pub data LogList { ids: List<Text>, logs: List<Log>, separator: csv.Separator }
 const log_columns: [Str] = ["id", "length_cm", "top_mm", "butt_mm", "defect_cm", "defect_mm"]
 
 pub fn read_logs(bytes: [u8]) -> LogList {
+  // Only valid logs are accepted, and the list has just those.
   claim if succeeds {
     tables.read(bytes, log_columns) returns file
+      and are_valid_logs(file.rows)
+      and not has_totals_row(file.rows)
       and result.is_from(file.rows)
-      and have_own_ids(file.rows)
   }
 
-  claim if succeeds { are_distinct(result.ids) }
-
-  // If there's no other mistake, a list is refused just when it has a row of totals, at that row.
+  // Valid logs are only refused for a row of totals, and at that row.
   claim if tables.read(bytes, log_columns) returns file and are_valid_logs(file.rows) {
-    if fails Problem(problem) {
-      any at, row in file.rows { is_totals_row(file.rows, at) and problem.line == row.line }
-    } else {
-      succeeds
-    }
-  }
-
-  claim if succeeds {
-    tables.read(bytes, log_columns) returns file
-      and every at in 0..file.rows.size { not is_totals_row(file.rows, at) }
+    if fails Problem(problem) { is_at_totals_row(problem, file.rows) } else { succeeds }
   }
 
   file = tables.read(bytes, log_columns)
@@ -49,17 +40,21 @@ spec fn LogList.is_from(self, rows: [tables.Row]) -> Bool {
   }
 }
 
-spec fn seen_id(row: tables.Row) -> Text? { as_seen(try row.cells.get("id")) }
+spec fn id_in(row: tables.Row) -> Text { row.cells.get("id") else "" }
 
-// Whether there are logs, and each has an id of its own.
-spec fn have_own_ids(rows: [tables.Row]) -> Bool {
-  rows.size > 0 and every at, row in rows {
-    seen_id(row) != "" and every earlier in 0..at { seen_id(rows[earlier]) != seen_id(row) }
-  }
+// Whether there are rows, and each has an id of its own and figures that a log could have.
+spec fn are_valid_logs(rows: [tables.Row]) -> Bool {
+  rows.size > 0
+    and are_distinct(rows.map(row => id_in(row)))
+    and every row in rows { as_seen(id_in(row)) != "" and describes_a_log(row) }
 }
 
-spec fn are_valid_logs(rows: [tables.Row]) -> Bool {
-  have_own_ids(rows) and every row in rows { describes_a_log(row) }
+spec fn has_totals_row(rows: [tables.Row]) -> Bool {
+  any at in 0..rows.size { is_totals_row(rows, at) }
+}
+
+spec fn is_at_totals_row(problem: Problem, rows: [tables.Row]) -> Bool {
+  any at, row in rows { is_totals_row(rows, at) and problem.line == row.line }
 }
 
 // Whether the row at this position is the total of two or more others.
@@ -77,9 +72,8 @@ spec fn is_sum_of_others(rows: [tables.Row], at: Int, column: Str) -> Bool {
 }
 
 fn read_each_row(file: tables.Table) -> LogList {
-  claim if succeeds { result.is_from(file.rows) and have_own_ids(file.rows) }
-  claim if succeeds { are_distinct(result.ids) }
-  claim if are_valid_logs(file.rows) { succeeds }
+  claim succeeds == are_valid_logs(file.rows)
+  claim if succeeds { result.is_from(file.rows) }
 
   if file.rows.is_empty() { fail Problem { message: "there are no logs" } }
 
@@ -88,7 +82,7 @@ fn read_each_row(file: tables.Table) -> LogList {
     invariant lines.size == at and ids.size == at and logs.size == at
     invariant every i in 0..at { file.rows[i].cells.get("id") == ids[i] }
     invariant every i in 0..at {
-      seen_id(file.rows[i]) == lines.entry_list()[i].key and lines.entry_list()[i].key != ""
+      as_seen(id_in(file.rows[i])) == lines.entry_list()[i].key and lines.entry_list()[i].key != ""
     }
 
     invariant every i in 0..at { has_figures(logs[i], file.rows[i]) and is_possible(logs[i]) }
@@ -112,9 +106,9 @@ fn read_each_row(file: tables.Table) -> LogList {
 fn refuse_totals_row(list: LogList, rows: [tables.Row]) {
   proved require list.is_from(rows)
   claim if fails Problem(problem) {
-    any at, row in rows { is_totals_row(rows, at) and problem.line == row.line }
+    is_at_totals_row(problem, rows)
   } else {
-    every at in 0..rows.size { not is_totals_row(rows, at) }
+    not has_totals_row(rows)
   }
 
   if rows.size < 3 { return }
