@@ -8,19 +8,25 @@ pub data Problem { line: Int? = none, message: Text }
 pub type Row { pub readonly line: Int, pub readonly cells: Map<Text, Text> }
 pub data Table { rows: List<Row>, separator: csv.Separator }
 
-// The file must have each of these columns, in any order. Other columns and empty rows are skipped.
+// Reads a file's bytes, whatever its encoding and separator. It must have each of these columns, in
+// any order. Other columns and empty rows are skipped.
 pub fn read(bytes: [u8], columns: [Str]) -> Table {
+  // Once the separator is known, each row is read by `next_row`, which keeps the rule on quotes.
+  claim never uses csv.Reader.next except [separator_of, next_row]
+
   // Below the header, only `read_rows` reads a row, and the table has just what that found.
-  claim never uses csv.Reader.next except [read_header, read_rows, csv.guess_separator]
+  claim never uses next_row except [read_header, read_rows]
   claim if succeeds {
     read_rows.calls.size == 1 and last read_rows returned rows and identical(result.rows, rows)
   }
 
-  claim if succeeds { last read_text returned file and identical(result, file) }
+  claim if succeeds {
+    last read_with_separator returned file and identical(result, file)
+  }
 
   // Excel on a Swedish computer doesn't save as UTF-8 unless it's asked to.
   text = if bytes.utf8() is some(utf8) { Text(utf8) } else { from_windows_1252(bytes) }
-  read_text(text, separator_of(text, columns), columns) catch csv.ParseError(e) {
+  read_with_separator(text, separator_of(text, columns), columns) catch csv.ParseError(e) {
     fail Problem { line: e.line, message: "{e.kind.message()}" }
   }
 }
@@ -42,16 +48,39 @@ fn from_windows_1252(bytes: [u8]) -> Text {
   text
 }
 
+const separators: [csv.Separator] = [',', ';', '\t', '|']
+
+// The header decides, since a note of several lines can mislead a guess that looks at the rows.
+// If it lacks a column under every separator, the guess is good enough for saying which.
+fn separator_of(text: Str, columns: [Str]) -> csv.Separator {
+  for separator in separators {
+    names = names_under(separator, text) catch csv.ParseError(_) { continue }
+    if columns.all(column => names.any(name => name == column)) { return separator }
+  }
+
+  csv.guess_separator(text)
+}
+
+// The header's names, if this were the separator. The rule on quotes isn't applied here, since it's
+// about the file's real separator. A header that breaks it still decides, and is refused afterward.
+fn names_under(separator: csv.Separator, text: Str) -> List<Text> {
+  var reader = csv.reader(text, separator)
+  while reader.next() {
+    if not is_empty_row(reader.row) { return column_names(reader.row) }
+  }
+
+  []
+}
+
+fn is_empty_row(cells: [Text]) -> Bool { cells.all(cell => cell.is_blank()) }
+
+fn column_names(cells: [Text]) -> List<Text> { cells.map(name => unicode.trim(name).lower_ascii()) }
+
 // The columns' names are trimmed, and in lower case.
 data Header { names: List<Text>, separator: csv.Separator }
 
-// A row that's swallowed by quotes leaves a line break and a separator in the cell that took it in.
-spec fn could_hide_a_row(cell: Str, separator: csv.Separator) -> Bool {
-  (any byte in cell.bytes { byte == '\n' or byte == '\r' })
-    and any byte in cell.bytes { byte == separator }
-}
-
-fn read_text(text: Str, separator: csv.Separator, columns: [Str]) -> Table {
+// The rest of `read`, once the bytes are text and the separator is known.
+fn read_with_separator(text: Str, separator: csv.Separator, columns: [Str]) -> Table {
   // A table has been read to its end, and reading never goes on past a cell that could hide a row.
   claim if succeeds {
     last csv.Reader.next returned false and result.separator == separator
@@ -62,7 +91,7 @@ fn read_text(text: Str, separator: csv.Separator, columns: [Str]) -> Table {
   }
 
   var reader = csv.reader(text, separator)
-  names = read_header(edit reader, current => refuse_joined_rows(current, separator))
+  names = read_header(edit reader, separator)
   for column in columns {
     match names.count(name => name == column) {
       0 => fail Problem { message: "the first row has no column named {column}" }
@@ -74,23 +103,9 @@ fn read_text(text: Str, separator: csv.Separator, columns: [Str]) -> Table {
   Table { rows: read_rows(edit reader, Header { names, separator }, columns), separator }
 }
 
-const separators: [csv.Separator] = [',', ';', '\t', '|']
-
-// The header decides, since a note of several lines can mislead a guess that looks at the rows.
-// If it lacks a column under every separator, the guess is good enough for saying which.
-fn separator_of(text: Str, columns: [Str]) -> csv.Separator {
-  for separator in separators {
-    var reader = csv.reader(text, separator)
-    names = read_header(edit reader, _ => {}) catch csv.ParseError(_) { continue }
-    if columns.all(column => names.any(name => name == column)) { return separator }
-  }
-
-  csv.guess_separator(text)
-}
-
 // Returns the names in the first row that isn't empty. `csv.named_reader` won't do, since it
-// refuses a repeated name even in columns that we ignore. Each row that's read goes to `inspect`.
-fn read_header<E>(edit reader: csv.Reader, inspect: fn(csv.Reader) fails E) -> List<Text> {
+// refuses a repeated name even in columns that we ignore.
+fn read_header(edit reader: csv.Reader, separator: csv.Separator) -> List<Text> {
   proved require reader.row.is_empty()
 
   // Only empty rows are passed over.
@@ -98,17 +113,12 @@ fn read_header<E>(edit reader: csv.Reader, inspect: fn(csv.Reader) fails E) -> L
     every cell in current.row { cell.is_blank() }
   }
 
-  while reader.next() {
-    inspect(reader)
-    if not is_empty_row(reader.row) {
-      return reader.row.map(name => unicode.trim(name).lower_ascii())
-    }
+  while next_row(edit reader, separator) {
+    if not is_empty_row(reader.row) { return column_names(reader.row) }
   }
 
   []
 }
-
-fn is_empty_row(cells: [Text]) -> Bool { cells.all(cell => cell.is_blank()) }
 
 fn read_rows(edit reader: csv.Reader, header: Header, columns: [Str]) -> List<Row> {
   // The result has each of the reader's rows that isn't empty, once and in order, to the very end.
@@ -118,6 +128,7 @@ fn read_rows(edit reader: csv.Reader, header: Header, columns: [Str]) -> List<Ro
   claim if succeeds {
     last csv.Reader.next returned false
       and csv.Reader.next never failed
+      and next_row never failed
       and current_row never failed
   }
 
@@ -126,7 +137,7 @@ fn read_rows(edit reader: csv.Reader, header: Header, columns: [Str]) -> List<Ro
   }
 
   var rows = List<Row>()
-  while reader.next() {
+  while next_row(edit reader, header.separator) {
     if current_row(reader, header, columns) is some(row) { rows.push(row) }
   }
 
@@ -147,10 +158,8 @@ fn current_row(reader: csv.Reader, header: Header, columns: [Str]) -> Row? {
   }
 
   claim succeeds
-    == ((every cell in reader.row { not could_hide_a_row(cell, header.separator) })
-      and (reader.row.size == header.names.size or every cell in reader.row { cell.is_blank() }))
+    == (reader.row.size == header.names.size or every cell in reader.row { cell.is_blank() })
 
-  refuse_joined_rows(reader, header.separator)
   if is_empty_row(reader.row) { return none }
   if reader.row.size != header.names.size {
     fail Problem {
@@ -168,21 +177,38 @@ fn current_row(reader: csv.Reader, header: Header, columns: [Str]) -> Row? {
   Row { line: reader.line, cells }
 }
 
+// A row that's swallowed by quotes leaves a line break and a separator in the cell that took it in.
+spec fn could_hide_a_row(cell: Str, separator: csv.Separator) -> Bool {
+  (any byte in cell.bytes { byte == '\n' or byte == '\r' })
+    and any byte in cell.bytes { byte == separator }
+}
+
+// Moves to the next row, or returns false at the end. This is the rule on quotes: a row is refused
+// if, and only if, one of its cells could hide a row.
+fn next_row(edit reader: csv.Reader, separator: csv.Separator) -> Bool {
+  claim if succeeds and result {
+    every cell in reader.row { not could_hide_a_row(cell, separator) }
+  }
+
+  claim if fails Problem(problem) {
+    problem.line == reader.line and any cell in reader.row { could_hide_a_row(cell, separator) }
+  }
+
+  if not reader.next() { return false }
+  if reader.row.any(cell => cell.has(separator) and (cell.has('\n') or cell.has('\r'))) {
+    fail Problem { line: reader.line, message: joined_rows_message(separator) }
+  }
+
+  true
+}
+
 // To CSV, all that's between two stray quotes, such as ditto marks, is one cell. A note of several
 // lines can be the very same bytes, so the message speaks of both.
-fn refuse_joined_rows(reader: csv.Reader, separator: csv.Separator) {
-  claim fails == any cell in reader.row { could_hide_a_row(cell, separator) }
-  claim if fails Problem(problem) { problem.line == reader.line }
-
-  if reader.row.any(cell => cell.has(separator) and (cell.has('\n') or cell.has('\r'))) {
-    name = separator_name(separator)
-    fail Problem {
-      line: reader.line,
-      message: "a cell holds both a line break and a {name}. "
-        + `If stray quotes ("), such as ditto marks, have joined several rows, remove them. `
-        + "If it's a note of several lines, put it on one line or take out each {name}",
-    }
-  }
+fn joined_rows_message(separator: csv.Separator) -> Text {
+  name = separator_name(separator)
+  "a cell holds both a line break and a {name}. "
+    + `If stray quotes ("), such as ditto marks, have joined several rows, remove them. `
+    + "If it's a note of several lines, put it on one line or take out each {name}"
 }
 
 table separator_name(separator: csv.Separator) -> Str {

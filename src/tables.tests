@@ -66,7 +66,7 @@ test "the header decides the separator, whatever a note of several lines holds" 
   expect cells("a;c\n1;2\n") fails Problem { message: "the first row has no column named b", .. }
 }
 
-test "a note of several lines is refused if it has the separator, however unlike a row it is" {
+test "a note of several lines is refused if it has the separator" {
   expect cells("a,note,b\n1,\",,,,,\n,\",2\n") fails Problem { line: 2, .. }
   expect cells("a,b,note\n1,2,\"oak\nagreed 3 March, 2027, by phone\"\n") fails Problem {
     line: 2,
@@ -74,12 +74,12 @@ test "a note of several lines is refused if it has the separator, however unlike
   }
 }
 
-test "a line break and a separator may be in different cells, whatever the lines look like" {
+test "a line break and a separator may be in different cells of one row" {
   expect cells("a,b,x,y\n1,2,\"p,q\",\"r\ns\"\n") == ["2: 1/2"]
   expect cells("a,b,2026,2027,\"long\nnote\"\n1,2,,,\n") == ["3: 1/2"]
 }
 
-test "ditto marks don't hide a row with a mistyped figure" {
+test "two ditto marks make one cell of the rows between them, so the file is refused" {
   figure = each("2 200", "2200 kr")
   expect cells("a,b,note\n0,900,\"\n300,{figure},\"\n") fails Problem { line: 2, .. }
 }
@@ -161,6 +161,11 @@ test "a file is refused if, and only if, a cell has a line break and its separat
   } else {
     expect outcome(text) == "accepted"
   }
+}
+
+test "a header that breaks the rule on quotes still decides the separator" {
+  expect outcome("a;b;\"x;\ny\"\n1,2,3,4\n5,6,7,8\n")
+    .starts_with("1: a cell holds both a line break and a semicolon")
 }
 
 test "an empty row can't hold a line break and the separator either, even above the header" {
