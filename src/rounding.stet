@@ -21,11 +21,17 @@ pub spec fn is_nearest(rounded: Kronor, exact: Kronor) -> Bool {
     and if exact >= 0 { -0.50 < rounded - exact <= 0.50 } else { -0.50 <= rounded - exact < 0.50 }
 }
 
-pub fn nearest(amount: Kronor) -> Kronor {
+// A number of kronor, which is printed with no decimals.
+pub type WholeKronor = Decimal(0)
+
+pub fn nearest_whole(amount: Kronor) -> WholeKronor { WholeKronor(amount.to_int(:half_up)) }
+
+// The same amount as `nearest_whole`, for adding to other money.
+fn nearest(amount: Kronor) -> Kronor {
   claim never panics
   claim is_nearest(result, amount)
 
-  Kronor(amount.to_int(:half_up))
+  Kronor(nearest_whole(amount).units)
 }
 
 // Rounds each amount to the nearest krona. If those don't add up to the total, as few as possible

@@ -6,15 +6,13 @@ import ./disagreements { Disagreement, Figure }
 import ./loads { Load }
 import ./pricing { CubicMetres, Kronor }
 import ./remeasure { Doubt, Mark, MeasuringError }
-import ./rounding
+import ./rounding { WholeKronor }
 import ./scaling { Class, Log, Rules }
 
 part lemmas/sheet
 
 // How the sheet prints money.
 pub type Precision = ore | whole_kronor
-
-type WholeKronor = Decimal(0)
 
 pub fn text(
   load: Load,
@@ -190,22 +188,14 @@ fn cause_rows(dispute: Dispute, precision: Precision) -> List<List<Text>> {
   swapped = what_is_swapped(dispute)
   var rows: List<List<Text>> = [
     ["Swapping in the buyer's {swapped}, one at a time", "m³", "kr"],
-    [
-      "By the seller's {swapped}",
-      "{dispute.seller.volume}",
-      money(dispute.seller.price, precision),
-    ],
+    amount_row("By the seller's {swapped}", dispute.seller, :plain, precision),
   ]
   for cause in dispute.causes() {
-    rows.push(change_row("  {cause.swap.title()}", cause.change, precision))
+    rows.push(amount_row("  {cause.swap.title()}", cause.change, :signed, precision))
   }
 
-  rows.push([
-    "By the buyer's {swapped}",
-    "{dispute.buyer.volume}",
-    money(dispute.buyer.price, precision),
-  ])
-  rows.push(change_row("Difference", dispute.buyer.minus(dispute.seller), precision))
+  rows.push(amount_row("By the buyer's {swapped}", dispute.buyer, :plain, precision))
+  rows.push(amount_row("Difference", dispute.buyer.minus(dispute.seller), :signed, precision))
   proof causes_add_up_as_shown(rows, dispute, precision)
   rows
 }
@@ -214,42 +204,34 @@ fn what_is_swapped(dispute: Dispute) -> Str {
   if dispute.list_causes.is_empty() { "rules" } else { "list and rules" }
 }
 
-fn change_row(title: Str, change: Amount, precision: Precision) -> List<Text> {
-  [title, signed(change.volume), signed_money(change.price, precision)]
+fn amount_row(title: Str, amount: Amount, sign: Sign, precision: Precision) -> List<Text> {
+  [title, number_cell(amount.volume, sign), money_cell(amount.price, sign, precision)]
 }
 
-fn signed<D: Decimal>(number: D) -> Text {
+// A total is printed plain, and a change has a plus sign if it's above 0.
+type Sign = plain | signed
+
+fn number_cell<D: Decimal>(number: D, sign: Sign) -> Text {
   claim figure<D>(result) is some(shown) and shown.units == number.units
 
-  if number.units > 0 { "+{number.text()}" } else { number.text() }
+  if sign is :signed and number.units > 0 { "+{number.text()}" } else { number.text() }
 }
 
-fn money(amount: Kronor, precision: Precision) -> Text {
+fn money_cell(amount: Kronor, sign: Sign, precision: Precision) -> Text {
   claim shows_money(result, amount, precision)
 
   match precision {
-    :ore => amount.text()
-    :whole_kronor => without_ore(amount).text()
+    :ore => number_cell(amount, sign)
+    :whole_kronor => number_cell(rounding.nearest_whole(amount), sign)
   }
 }
-
-fn signed_money(amount: Kronor, precision: Precision) -> Text {
-  claim shows_money(result, amount, precision)
-
-  match precision {
-    :ore => signed(amount)
-    :whole_kronor => signed(without_ore(amount))
-  }
-}
-
-fn without_ore(amount: Kronor) -> WholeKronor { WholeKronor(amount.to_int(:half_up)) }
 
 fn verdict(exact: Dispute, shown: Dispute, precision: Precision) -> Text {
   if exact.buyer.price == exact.seller.price { return "The two prices are the same.\n" }
   difference = shown.buyer.price - shown.seller.price
   if difference == 0 { return "The two prices differ by less than 1 kr.\n" }
   direction = if difference < 0 { "below" } else { "above" }
-  "The buyer's price is {money(difference.abs(), precision)} kr {direction} the seller's.\n"
+  "The buyer's price is {money_cell(difference.abs(), :plain, precision)} kr {direction} the seller's.\n"
 }
 
 const figure_alignments: [unicode.Align] = [:left, :left, :right, :right, :right]
@@ -302,7 +284,7 @@ fn disagreement_rows(load: Load, log: Disagreement, precision: Precision) -> Lis
       disputed.name,
       entry_cell(entries.seller, disputed),
       entry_cell(entries.buyer, disputed),
-      if at == 0 { signed_money(log.amount, precision) } else { "" },
+      if at == 0 { money_cell(log.amount, :signed, precision) } else { "" },
     ])
   }
 
@@ -390,7 +372,7 @@ fn doubt_row(id: Str, doubt: Doubt, precision: Precision) -> List<Text> {
     "{doubt.measured + doubt.offset} {unit}",
     "{doubt.party}",
     change,
-    signed_money(doubt.price_change(), precision),
+    money_cell(doubt.price_change(), :signed, precision),
   ]
 }
 
