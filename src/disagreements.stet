@@ -75,42 +75,46 @@ spec fn Disagreement.comes_before(self, other: Disagreement) -> Bool {
 
 pub fn find(logs: [Entries], terms: Terms, error: MeasuringError) -> List<Disagreement> {
   claim never panics
-  claim every found in result {
-    found.at < logs.size and not is_explained(logs[found.at], error)
+  claim every disagreement in result {
+    disagreement.at < logs.size and not is_explained(logs[disagreement.at], error)
   }
 
   claim every at, log in logs {
-    is_explained(log, error) or result.any(found => found.at == at)
+    is_explained(log, error) or result.any(disagreement => disagreement.at == at)
   }
 
-  claim result.all_distinct(found => found.at)
-  claim every found in result {
-    found.figures == disputed_figures(logs[found.at], error)
-      and found.amount
-        == ListSwap.all.sum(swap => list_swaps.share(logs[found.at], terms, swap).price)
+  claim result.all_distinct(disagreement => disagreement.at)
+  claim every disagreement in result {
+    disagreement.figures == disputed_figures(logs[disagreement.at], error)
+      and disagreement.amount
+        == ListSwap.all.sum(swap => list_swaps.share(logs[disagreement.at], terms, swap).price)
   }
 
   claim every i in 1..result.size { result[i - 1].comes_before(result[i]) }
 
-  var found = List<Disagreement>()
+  var disagreements = List<Disagreement>()
   for at, log in logs {
     figures = disputed_figures(log, error)
     if figures.size > 0 {
-      found.push(Disagreement { at, figures, amount: list_swaps.share_of_lists(log, terms) })
+      disagreements.push(Disagreement {
+        at,
+        figures,
+        amount: list_swaps.share_of_lists(log, terms),
+      })
     }
   }
 
-  by_amount(found)
+  by_amount(disagreements)
 }
 
-fn by_amount(take found: List<Disagreement>) -> List<Disagreement> {
-  proved require every j in 0..found.size {
-    every i in 0..j { found[i].at < found[j].at }
+fn by_amount(take disagreements: List<Disagreement>) -> List<Disagreement> {
+  proved require every j in 0..disagreements.size {
+    every i in 0..j { disagreements[i].at < disagreements[j].at }
   }
 
-  claim is_permutation(result, old found)
+  claim is_permutation(result, old disagreements)
   claim every i in 1..result.size { result[i - 1].comes_before(result[i]) }
 
-  found.sort_by_int(log => -log.amount.abs().units)
-  found
+  disagreements.sort_by_int(disagreement => -disagreement.amount.abs().units)
+  disagreements
 }

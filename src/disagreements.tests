@@ -29,6 +29,6 @@ test "the largest amount comes first, whatever its sign, and ties keep their ord
     Entries { seller: none, buyer: oak },
     Entries { seller: oak, buyer: none },
   ]
-  expect find(logs, terms(), error).map(found => (found.at, found.amount))
+  expect find(logs, terms(), error).map(disagreement => (disagreement.at, disagreement.amount))
     == [(3, 708.80), (4, -708.80), (1, -16.80), (0, 0)]
 }

@@ -8,7 +8,7 @@ import ./rule_swaps { Order }
 
 part lemmas/rounding
 
-spec fn is_whole(amount: Kronor) -> Bool { amount.units % 100 == 0 }
+pub spec fn is_whole(amount: Kronor) -> Bool { amount.units % 100 == 0 }
 
 // Whether this is a whole number of kronor, and less than a krona from the exact amount.
 spec fn is_near(rounded: Kronor, exact: Kronor) -> Bool {

@@ -9,7 +9,7 @@ import ./remeasure { Doubt, Mark, MeasuringError }
 import ./rounding { WholeKronor }
 import ./scaling { Class, Log, Rules }
 
-part lemmas/sheet
+part lemmas/sheet, specs/sheet
 
 // How the sheet prints money.
 pub type Precision = ore | whole_kronor
@@ -23,9 +23,11 @@ pub fn text(
   precision: Precision,
 ) -> Text {
   claim result.contains(causes_table(as_shown(dispute, precision), precision))
-  claim result.contains(remeasuring(load, error, marks, precision))
+  claim result.contains(remeasuring_section(load, error, marks, precision))
   claim if load.has_two_lists {
-    result.contains(comparison(load, disagreements.find(load.logs, terms, error), precision))
+    result.contains(
+      disagreements_section(load, disagreements.find(load.logs, terms, error), precision)
+    )
   }
 
   shown = as_shown(dispute, precision)
@@ -36,10 +38,12 @@ pub fn text(
     verdict(dispute, shown, precision),
   ]
   if load.has_two_lists {
-    sections.push(comparison(load, disagreements.find(load.logs, terms, error), precision))
+    sections.push(
+      disagreements_section(load, disagreements.find(load.logs, terms, error), precision)
+    )
   }
 
-  sections.push(remeasuring(load, error, marks, precision))
+  sections.push(remeasuring_section(load, error, marks, precision))
 
   proof joining_keeps_each_section(sections)
   sections.join("\n")
@@ -88,64 +92,6 @@ fn causes_table(dispute: Dispute, precision: Precision) -> Text {
   claim result == unicode.format_table(cause_rows(dispute, precision), [:left, :right, :right])
 
   unicode.format_table(cause_rows(dispute, precision), [:left, :right, :right])
-}
-
-// The number that a reader sees in a cell. A plus sign may only stand before a number above 0.
-spec fn figure<D: Decimal>(cell: Str) -> D? {
-  if cell.size > Size.max_items() { return none }  // Only a proof's text can be that long.
-  digits = cell.strip_prefix("+") else return D.read(cell)
-  if D.read(digits) is some(number) and number.units > 0 { number } else { none }
-}
-
-// The money that a reader sees in a cell, in öre.
-spec fn money_in(cell: Str, precision: Precision) -> Int? {
-  match precision {
-    :ore => (try figure<Kronor>(cell)).units
-    :whole_kronor => (try figure<WholeKronor>(cell)).units * 100
-  }
-}
-
-// Whether the cell has this amount, or in whole kronor the nearest to it.
-spec fn shows_money(cell: Str, amount: Kronor, precision: Precision) -> Bool {
-  money_in(cell, precision) is some(shown) and match precision {
-    :ore => shown == amount.units
-    :whole_kronor => rounding.is_nearest(Kronor.units(shown), amount)
-  }
-}
-
-// Whether someone who reads the row finds this title, volume and price.
-spec fn shows(
-  row: [Text],
-  title: [u8],
-  volume: CubicMetres,
-  price: Kronor,
-  precision: Precision,
-) -> Bool {
-  row.size == 3
-    and row[0].bytes == title
-    and figure<CubicMetres>(row[1]) == volume
-    and money_in(row[2], precision) == price.units
-}
-
-// Whether the causes in a column add up to the difference below them, which is also the buyer's
-// figure less the seller's.
-spec fn adds_up(rows: [List<Text>], column: fn([Text]) -> Int) -> Bool {
-  last = rows.size - 1
-  rows.size >= 4
-    and rows[2..last - 1].sum(row => column(row)) == column(rows[last])
-    and column(rows[last]) == column(rows[last - 1]) - column(rows[1])
-}
-
-spec fn volume_in(row: [Text]) -> Int {
-  if row.get(1) is some(cell) and figure<CubicMetres>(cell) is some(volume) {
-    volume.units
-  } else {
-    0
-  }
-}
-
-spec fn price_in(row: [Text], precision: Precision) -> Int {
-  if row.get(2) is some(cell) and money_in(cell, precision) is some(price) { price } else { 0 }
 }
 
 fn cause_rows(dispute: Dispute, precision: Precision) -> List<List<Text>> {
@@ -205,6 +151,10 @@ fn what_is_swapped(dispute: Dispute) -> Str {
 }
 
 fn amount_row(title: Str, amount: Amount, sign: Sign, precision: Precision) -> List<Text> {
+  claim if precision is :ore or rounding.is_whole(amount.price) {
+    shows(result, title, amount.volume, amount.price, precision)
+  }
+
   [title, number_cell(amount.volume, sign), money_cell(amount.price, sign, precision)]
 }
 
@@ -212,7 +162,7 @@ fn amount_row(title: Str, amount: Amount, sign: Sign, precision: Precision) -> L
 type Sign = plain | signed
 
 fn number_cell<D: Decimal>(number: D, sign: Sign) -> Text {
-  claim figure<D>(result) is some(shown) and shown.units == number.units
+  claim shown_number<D>(result) is some(shown) and shown.units == number.units
 
   if sign is :signed and number.units > 0 { "+{number.text()}" } else { number.text() }
 }
@@ -231,69 +181,75 @@ fn verdict(exact: Dispute, shown: Dispute, precision: Precision) -> Text {
   difference = shown.buyer.price - shown.seller.price
   if difference == 0 { return "The two prices differ by less than 1 kr.\n" }
   direction = if difference < 0 { "below" } else { "above" }
-  "The buyer's price is {money_cell(difference.abs(), :plain, precision)} kr {direction} the seller's.\n"
+  gap = money_cell(difference.abs(), :plain, precision)
+  "The buyer's price is {gap} kr {direction} the seller's.\n"
 }
 
 const figure_alignments: [unicode.Align] = [:left, :left, :right, :right, :right]
 
-fn comparison(load: Load, found: [Disagreement], precision: Precision) -> Text {
-  claim if found.size > 0 {
+fn disagreements_section(load: Load, disagreements: [Disagreement], precision: Precision) -> Text {
+  claim if disagreements.size > 0 {
     result.ends_with(
-      unicode.format_table(comparison_rows(load, found, precision), figure_alignments)
+      unicode.format_table(disagreement_rows(load, disagreements, precision), figure_alignments)
     )
   }
 
-  if found.is_empty() { return "The lists agree within the measuring error.\n" }
+  if disagreements.is_empty() { return "The lists agree within the measuring error.\n" }
 
-  count = "{found.size} of {load.logs.size}"
+  count = "{disagreements.size} of {load.logs.size}"
   "Where the lists disagree beyond the measuring error: {count}, largest amount first\n"
-    + unicode.format_table(comparison_rows(load, found, precision), figure_alignments)
+    + unicode.format_table(disagreement_rows(load, disagreements, precision), figure_alignments)
 }
 
-fn comparison_rows(load: Load, found: [Disagreement], precision: Precision) -> List<List<Text>> {
-  // Below the headings are each of these logs' rows, in order, and no others.
+fn disagreement_rows(
+  load: Load,
+  disagreements: [Disagreement],
+  precision: Precision,
+) -> List<List<Text>> {
+  // Below the headings are each disagreement's rows, in order, and no others.
   claim result.size > 0
-    and result[1..] == found.flat_map(log => disagreement_rows(load, log, precision))
+    and result[1..]
+      == disagreements.flat_map(disagreement => figure_rows(load, disagreement, precision))
 
   var rows: List<List<Text>> = [["Log", "Figure", "Seller", "Buyer", "kr"]]
-  for log in found { rows += disagreement_rows(load, log, precision) }
+  for disagreement in disagreements { rows += figure_rows(load, disagreement, precision) }
   rows
 }
 
 // A row for each figure, with the log's id and amount on the first.
-fn disagreement_rows(load: Load, log: Disagreement, precision: Precision) -> List<List<Text>> {
-  require log.at < load.logs.size
-  claim result.size == log.figures.size
+fn figure_rows(load: Load, disagreement: Disagreement, precision: Precision) -> List<List<Text>> {
+  require disagreement.at < load.logs.size
+  claim result.size == disagreement.figures.size
   claim every at, row in result {
     row.size == 5
-      and row[1] == log.figures[at].name
-      and row[2] == entry_cell(load.logs[log.at].seller, log.figures[at])
-      and row[3] == entry_cell(load.logs[log.at].buyer, log.figures[at])
+      and row[1] == disagreement.figures[at].name
+      and row[2] == entry_cell(load.logs[disagreement.at].seller, disagreement.figures[at])
+      and row[3] == entry_cell(load.logs[disagreement.at].buyer, disagreement.figures[at])
       and if at == 0 {
-        row[0] == load.ids[log.at] and shows_money(row[4], log.amount, precision)
+        row[0] == load.ids[disagreement.at] and shows_money(row[4], disagreement.amount, precision)
       } else {
         row[0] == "" and row[4] == ""
       }
   }
 
-  entries = load.logs[log.at]
+  entries = load.logs[disagreement.at]
   var rows = List<List<Text>>()
-  for at, disputed in log.figures {
+  for at, figure in disagreement.figures {
     rows.push([
-      if at == 0 { load.ids[log.at] } else { "" },
-      disputed.name,
-      entry_cell(entries.seller, disputed),
-      entry_cell(entries.buyer, disputed),
-      if at == 0 { money_cell(log.amount, :signed, precision) } else { "" },
+      if at == 0 { load.ids[disagreement.at] } else { "" },
+      figure.name,
+      entry_cell(entries.seller, figure),
+      entry_cell(entries.buyer, figure),
+      if at == 0 { money_cell(disagreement.amount, :signed, precision) } else { "" },
     ])
   }
 
   rows
 }
 
-fn entry_cell(entry: Log?, disputed: Figure) -> Text {
+fn entry_cell(entry: Log?, figure: Figure) -> Text {
   log = entry else return "no"
-  match disputed {
+  match figure {
     :listed => "yes"
     :length_cm => "{log.length}"
     :top_mm => "{log.top}"
@@ -305,7 +261,12 @@ fn entry_cell(entry: Log?, disputed: Figure) -> Text {
 
 const doubt_alignments: [unicode.Align] = [:left, :left, :left, :left, :left, :right]
 
-fn remeasuring(load: Load, error: MeasuringError, marks: [Mark], precision: Precision) -> Text {
+fn remeasuring_section(
+  load: Load,
+  error: MeasuringError,
+  marks: [Mark],
+  precision: Precision,
+) -> Text {
   claim if marks.size > 0 {
     result.ends_with(
       unicode.format_table(remeasuring_rows(load, marks, precision), doubt_alignments)
@@ -344,18 +305,6 @@ fn mark_rows(load: Load, mark: Mark, precision: Precision) -> List<List<Text>> {
   }
 
   rows
-}
-
-// Whether the row has the measurement, the other reading, the party and the change in its price.
-spec fn shows_doubt(row: [Text], doubt: Doubt, precision: Precision) -> Bool {
-  row.size == 6
-    and row[3] == doubt.party.name
-    and shows_money(row[5], doubt.after.price - doubt.before.price, precision)
-    and match doubt.measure {
-      :top => row[1] == "top {doubt.measured} mm" and row[2] == "{doubt.measured + doubt.offset} mm"
-      :length =>
-        row[1] == "length {doubt.measured} cm" and row[2] == "{doubt.measured + doubt.offset} cm"
-    }
 }
 
 fn doubt_row(id: Str, doubt: Doubt, precision: Precision) -> List<Text> {
