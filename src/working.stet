@@ -1,7 +1,7 @@
 // The working behind the sheet, as a spreadsheet with a row for each log.
 import csv
 import unicode
-import ./causes { ListSwap, Terms }
+import ./causes { Dispute, ListSwap, Rule, Terms }
 import ./list_swaps
 import ./loads { Entries, Load }
 import ./pricing { Kronor, PriceList }
@@ -56,25 +56,32 @@ fn names_a_month(id: Str) -> Bool {
   word.size >= 3 and months.any(month => month.starts_with(word))
 }
 
-// Where a reader finds the amounts in kronor. The difference and the stake come last.
-const seller_column = 5
-const buyer_column = 10
-const first_cause_column = 11
+// Where a reader finds the amounts in kronor. After the id come each party's cells, which end with
+// its price, then the lists' causes if there are two lists, the rules' causes and two closing
+// cells.
+const cells_per_party = 5
+const seller_column = cells_per_party
+const buyer_column = seller_column + cells_per_party
+const first_cause_column = buyer_column + 1
+const closing_cells = 2  // The difference and the stake.
 
 spec fn first_rule_column(has_two_lists: Bool) -> Int {
-  if has_two_lists { 16 } else { 11 }
+  first_cause_column + if has_two_lists { ListSwap.all.size } else { 0 }
 }
 
 spec fn column_count(has_two_lists: Bool) -> Int {
-  if has_two_lists { 22 } else { 17 }
+  first_rule_column(has_two_lists) + Rule.all.size + closing_cells
 }
+
+spec fn difference_column(row: [Text]) -> Int { row.size - closing_cells }
+spec fn stake_column(row: [Text]) -> Int { difference_column(row) + 1 }
 
 spec fn is_header(row: [Text], has_two_lists: Bool, order: Order) -> Bool {
   row.size == column_count(has_two_lists)
     and row[seller_column] == "seller_kr"
     and row[buyer_column] == "buyer_kr"
-    and row[row.size - 2] == "difference_kr"
-    and row[row.size - 1] == "remeasure_stake_kr"
+    and row[difference_column(row)] == "difference_kr"
+    and row[stake_column(row)] == "remeasure_stake_kr"
     and (not has_two_lists
       or every at, swap in ListSwap.all { row[first_cause_column + at].bytes == swap.name + "_kr" })
     and every at, rule in order {
@@ -94,17 +101,29 @@ spec fn shows(row: [Text], load: Load, position: Int, terms: Terms, order: Order
     and (not load.has_two_lists or every at, swap in ListSwap.all {
       kronor_in(row[first_cause_column + at]) == list_swaps.share(log, terms, swap).price
     })
-    and every at in 0..4 {
+    and every at in 0..order.size {
       kronor_in(row[first_rule_column(load.has_two_lists) + at])
-        == if log.buyer is some(buyers) { rule_swaps.share(buyers, terms, order, at) } else { 0 }
+        == rule_share(log, terms, order, at)
     }
 }
 
-// Whether a party's five cells end with its price, or are empty if it doesn't list the log.
+// The rules are swapped on the buyer's list, so they cause nothing for a log that it lacks.
+spec fn rule_share(log: Entries, terms: Terms, order: Order, at: Int) -> Kronor {
+  require 0 <= at < order.size
+
+  if log.buyer is some(buyers) { rule_swaps.share(buyers, terms, order, at) } else { 0 }
+}
+
+// A party pays nothing for a log that it doesn't list.
+spec fn price_of(entry: Log?, rules: Rules, prices: PriceList) -> Kronor {
+  if entry is some(log) { pricing.value(log, rules, prices).price } else { 0 }
+}
+
+// Whether a party's cells end with its price, or are empty if it doesn't list the log.
 spec fn shows_price(cells: [Text], entry: Log?, rules: Rules, prices: PriceList) -> Bool {
-  cells.size == 5
+  cells.size == cells_per_party
     and if entry is some(log) {
-      kronor_in(cells[4]) == pricing.value(log, rules, prices).price
+      kronor_in(cells[cells_per_party - 1]) == pricing.value(log, rules, prices).price
     } else {
       cells.all(cell => cell == "")
     }
@@ -113,9 +132,9 @@ spec fn shows_price(cells: [Text], entry: Log?, rules: Rules, prices: PriceList)
 // Whether the row's causes add up to its difference, which is also the buyer's price less the
 // seller's.
 spec fn adds_up(row: [Text]) -> Bool {
-  row.size >= first_cause_column + 2
-    and kronor_in(row[row.size - 2]) is some(total)
-    and row[first_cause_column..row.size - 2].sum(cell => kronor_in(cell) else 0) == total
+  row.size >= first_cause_column + closing_cells
+    and kronor_in(row[difference_column(row)]) is some(total)
+    and row[first_cause_column..difference_column(row)].sum(cell => kronor_in(cell) else 0) == total
     and (kronor_in(row[buyer_column]) else 0) - (kronor_in(row[seller_column]) else 0) == total
 }
 
@@ -123,9 +142,9 @@ spec fn adds_up(row: [Text]) -> Bool {
 spec fn shows_stake(row: [Text], at: Int, marks: [Mark]) -> Bool {
   row.size > 0
     and if marks.any(mark => mark.at == at) {
-      marks.any(mark => mark.at == at and kronor_in(row[row.size - 1]) == mark.stake())
+      marks.any(mark => mark.at == at and kronor_in(row[stake_column(row)]) == mark.stake())
     } else {
-      row[row.size - 1] == ""
+      row[stake_column(row)] == ""
     }
 }
 
@@ -134,38 +153,47 @@ fn log_row(load: Load, at: Size, terms: Terms, order: Order, stake: Kronor?) -> 
   claim if succeeds { shows(result, load, at, terms, order) and adds_up(result) }
   claim if succeeds {
     if stake is some(amount) {
-      kronor_in(result[result.size - 1]) == amount
+      kronor_in(result[stake_column(result)]) == amount
     } else {
-      result[result.size - 1] == ""
+      result[stake_column(result)] == ""
     }
   }
 
   (log, separator) = (load.logs[at], load.separator)
-  dispute = list_swaps.explain_lists_and_rules([log], load.has_two_lists, terms, order)
-  proof one_log_is_listed_or_not(log)
-  prove dispute.seller.price == price_of(log.seller, terms.seller, terms.prices) by {
-    cases log.seller
-  }
-
-  prove dispute.buyer.price == price_of(log.buyer, terms.buyer, terms.prices) by { cases log.buyer }
-  prove every step, cause in dispute.rule_causes {
-    cause.change.price
-      == if log.buyer is some(buyers) { rule_swaps.share(buyers, terms, order, step) } else { 0 }
-  }
-
+  dispute = explain_log(log, load.has_two_lists, terms, order)
   var row: List<Text> = [load.ids[at]]
   row += valuation_cells(log.seller, terms.seller, terms.prices, separator)
   row += valuation_cells(log.buyer, terms.buyer, terms.prices, separator)
   row += dispute.causes().map(cause => number_cell(cause.change.price, separator))
   row.push(number_cell(dispute.buyer.price - dispute.seller.price, separator))
   row.push(if stake is some(amount) { number_cell(amount, separator) } else { "" })
-  spec rules_start = first_rule_column(load.has_two_lists)
-  prove row.size == rules_start + 6
-  prove row[first_cause_column..row.size - 2].sum(cell => kronor_in(cell) else 0)
-    == dispute.causes().sum(cause => cause.change.price)
-  prove (kronor_in(row[seller_column]) else 0) == dispute.seller.price
-  prove (kronor_in(row[buyer_column]) else 0) == dispute.buyer.price
+  proof causes_add_up_along_the_row(row, dispute)
   row
+}
+
+// The dispute over a load of just this log, so its causes are the log's shares.
+fn explain_log(log: Entries, has_two_lists: Bool, terms: Terms, order: Order) -> Dispute {
+  proved require has_two_lists or log.seller == log.buyer
+  claim if succeeds {
+    result.seller.price == price_of(log.seller, terms.seller, terms.prices)
+      and result.buyer.price == price_of(log.buyer, terms.buyer, terms.prices)
+  }
+
+  claim if succeeds {
+    result.list_causes.size == (if has_two_lists { ListSwap.all.size } else { 0 })
+      and every at, cause in result.list_causes {
+        cause.change.price == list_swaps.share(log, terms, ListSwap.all[at]).price
+      }
+  }
+
+  claim if succeeds {
+    result.rule_causes.size == order.size and every at, cause in result.rule_causes {
+      cause.change.price == rule_share(log, terms, order, at)
+    }
+  }
+
+  proof one_log_is_listed_or_not(log)
+  list_swaps.explain_lists_and_rules([log], has_two_lists, terms, order)
 }
 
 fn number_cell<D: Decimal>(number: D, separator: csv.Separator) -> Text {
@@ -198,6 +226,7 @@ fn valuation_cells(
 ) -> List<Text> {
   require prices.covers(rules)
   claim shows_price(result, entry, rules, prices)
+  claim (kronor_in(result[cells_per_party - 1]) else 0) == price_of(entry, rules, prices)
 
   log = entry else return ["", "", "", "", ""]
   valuation = pricing.value(log, rules, prices)
