@@ -11,7 +11,9 @@ import os
 import random
 import re
 import subprocess
+from dataclasses import dataclass
 from fractions import Fraction
+from functools import cached_property
 
 PI = Fraction("3.14159265358979323846")
 RULES = {
@@ -110,32 +112,7 @@ def whole_causes(causes, total):
     return list(min((choice for choice in choices if sum(choice) == total), key=cost))
 
 
-def check_whole_kronor(sheet, whole_sheet, prices, seed):
-    """Compares with the sheet in öre. The prices are the seller's, and then one after each swap."""
-    causes = [after - before for before, after in zip(prices, prices[1:])]
-    seller, between, buyer = (nearest_krona(prices[at]) for at in (0, -5, -1))
-    causes = whole_causes(causes[:-4], between - seller) + whole_causes(causes[-4:], buyer - between)
-    difference = buyer - seller
-
-    def signed(number):
-        return f"{number:+}" if number else "0"
-
-    sections = sheet.split("\n\n")
-    cells = iter([str(seller), *map(signed, causes), str(buyer), signed(difference)])
-    amount = re.compile(r"\S+\.\d\d$", re.M)
-    sections[2] = amount.sub(lambda _: next(cells), sections[2])
-    if difference:
-        direction = "below" if difference < 0 else "above"
-        sections[3] = f"The buyer's price is {abs(difference)} kr {direction} the seller's."
-    elif prices[0] != prices[-1]:
-        sections[3] = "The two prices differ by less than 1 kr."
-    for at in range(4, len(sections)):
-        sections[at] = amount.sub(lambda cell: signed(nearest_krona(Fraction(cell[0]))), sections[at])
-    expected = "\n\n".join(sections)
-    assert re.sub(" +", " ", whole_sheet) == re.sub(" +", " ", expected), seed
-
-
-def is_total(log, logs):
+def is_totals_row(log, logs):
     others = [other for other in logs if other is not log]
     return len(logs) >= 3 and all(log[key] == sum(other[key] for other in others) for key in SIZES)
 
@@ -197,95 +174,206 @@ def with_sums(rng, logs):
     return logs[:at] + [sums] + logs[at:]
 
 
-def write(name, rows):
-    with open(name, "w", newline="") as file:
-        csv.writer(file).writerows(rows)
+@dataclass
+class Case:
+    """What one run is given, and what the model makes of it.
+
+    Each list is keyed by id. Without a list from the seller, both parties have the buyer's.
+    """
+    seed: int
+    has_two_lists: bool
+    sellers_logs: dict
+    buyers_logs: dict
+    sellers_rules: dict
+    buyers_rules: dict
+    prices: dict
+    order: list
+    errors: tuple
+
+    @cached_property
+    def load_ids(self):
+        return list(self.buyers_logs) + [name for name in self.sellers_logs if name not in self.buyers_logs]
+
+    def entries(self, name):
+        """Returns each party's entry for the log, or None, with its rules. The seller's comes first."""
+        return [(self.sellers_logs.get(name), self.sellers_rules), (self.buyers_logs.get(name), self.buyers_rules)]
+
+    @cached_property
+    def stakes(self):
+        return {name: stake(self.entries(name), self.prices, *self.errors) for name in self.load_ids}
+
+    @cached_property
+    def stage_values(self):
+        """Returns each log's volume and price by the seller's list and rules, and then after each swap."""
+        lists = swapped_lists(self.sellers_logs, self.buyers_logs) if self.has_two_lists else [self.buyers_logs]
+        stages = [(listed, self.sellers_rules) for listed in lists]
+        for rule in self.order:
+            swapped = {name: self.buyers_rules[name] for name in RULES[rule]}
+            stages.append((self.buyers_logs, {**stages[-1][1], **swapped}))
+        return {
+            name: [value(listed.get(name), rules, self.prices) for listed, rules in stages] for name in self.load_ids
+        }
+
+    @cached_property
+    def totals(self):
+        """Returns the whole load's volume and price at each of those stages."""
+        stages = zip(*self.stage_values.values())
+        return [(sum(volume for volume, _ in stage), sum(price for _, price in stage)) for stage in stages]
 
 
-def check(seed, has_two_lists, has_sums=False):
+def random_case(seed, has_two_lists, has_sums=False):
     rng = random.Random(seed)
-    seller, buyer = random_rules(rng), random_rules(rng)
+    sellers_rules, buyers_rules = random_rules(rng), random_rules(rng)
     logs = [random_log(rng, number) for number in range(rng.randint(1, 20))]
     if has_sums:
         logs = with_sums(rng, logs[: rng.randint(1, 7)])  # The sums of seven stay below 5000.
     prices = {start: f"{rng.randint(0, 4000)}.{rng.randint(0, 99):02}" for start in (300, 0, 195, 240)}
     order = rng.sample(list(RULES), 4)
     errors = rng.choice([0, 1, 2, 12]), rng.choice([0, 1, 3, 12])
-
-    write("logs.csv", [logs[0].keys()] + [log.values() for log in logs])
-    write("rules.csv", [["rule", "seller", "buyer"]] + [[name, seller[name], buyer[name]] for name in seller])
-    write("prices.csv", [["from_mm", "kr_per_m3"], *prices.items()])
-    command = [os.environ["PROGRAM"], "logs.csv", "--rules", "rules.csv", "--prices", "prices.csv"]
-    command += ["--length-error", str(errors[0]), "--diameter-error", str(errors[1]), "--order", ",".join(order)]
-    sellers_logs = logs
-    if has_two_lists:
-        sellers_logs = random_sellers_logs(rng, logs, errors)
-        write("mill.csv", [logs[0].keys()] + [log.values() for log in sellers_logs])
-        command += ["--seller-logs", "mill.csv"]
-    for name, listed in ("logs.csv", logs), ("mill.csv", sellers_logs):
-        for line, log in enumerate(listed, 2):
-            if is_total(log, listed):
-                run = subprocess.run(command, capture_output=True, encoding="utf-8")
-                assert (run.returncode, run.stdout) == (1, ""), seed
-                assert f"{name}, line {line}: {log['id']} looks like a row of totals" in run.stderr, seed
-                return
-
-    sheet = subprocess.check_output(command, encoding="utf-8")
-    rows = list(csv.DictReader(io.StringIO(subprocess.check_output(command + ["--csv"], encoding="utf-8-sig"))))
-
+    sellers_logs = random_sellers_logs(rng, logs, errors) if has_two_lists else logs
     sellers, buyers = ({log["id"]: log for log in listed} for listed in (sellers_logs, logs))
-    load = list(buyers) + [name for name in sellers if name not in buyers]
-    swaps = LIST_SWAPS + order if has_two_lists else order
-    stages = [(listed, seller) for listed in (swapped_lists(sellers, buyers) if has_two_lists else [buyers])]
-    for rule in order:
-        stages.append((buyers, {**stages[-1][1], **{name: buyer[name] for name in RULES[rule]}}))
-    values = [[value(listed.get(name), rules, prices) for listed, rules in stages] for name in load]
-    stakes = {name: stake([(sellers.get(name), seller), (buyers.get(name), buyer)], prices, *errors) for name in load}
+    return Case(seed, has_two_lists, sellers, buyers, sellers_rules, buyers_rules, prices, order, errors)
 
-    assert [row["id"] for row in rows] == load, seed
-    for row, steps in zip(rows, values):
-        expected = {"difference_kr": steps[-1][1] - steps[0][1], "remeasure_stake_kr": stakes[row["id"]]}
-        for party, listed, rules in ("seller", sellers, seller), ("buyer", buyers, buyer):
-            log = listed.get(row["id"])
+
+def write(name, rows):
+    with open(name, "w", newline="") as file:
+        csv.writer(file).writerows(rows)
+
+
+def write_logs(name, logs):
+    rows = list(logs.values())
+    write(name, [rows[0].keys()] + [log.values() for log in rows])
+
+
+def write_files(case):
+    write_logs("logs.csv", case.buyers_logs)
+    if case.has_two_lists:
+        write_logs("mill.csv", case.sellers_logs)
+    rules = [[name, case.sellers_rules[name], case.buyers_rules[name]] for name in case.sellers_rules]
+    write("rules.csv", [["rule", "seller", "buyer"], *rules])
+    write("prices.csv", [["from_mm", "kr_per_m3"], *case.prices.items()])
+
+
+def command_for(case):
+    command = [os.environ["PROGRAM"], "logs.csv", "--rules", "rules.csv", "--prices", "prices.csv"]
+    command += ["--length-error", str(case.errors[0]), "--diameter-error", str(case.errors[1])]
+    command += ["--order", ",".join(case.order)]
+    return command + ["--seller-logs", "mill.csv"] if case.has_two_lists else command
+
+
+def totals_row_refusal(case):
+    """Returns how the first row of totals is reported, or None if neither list has one."""
+    for name, listed in ("logs.csv", case.buyers_logs), ("mill.csv", case.sellers_logs):
+        for line, log in enumerate(listed.values(), 2):
+            if is_totals_row(log, listed.values()):
+                return f"{name}, line {line}: {log['id']} looks like a row of totals"
+    return None
+
+
+def check_refusal(case, message):
+    run = subprocess.run(command_for(case), capture_output=True, encoding="utf-8")
+    assert (run.returncode, run.stdout) == (1, ""), case.seed
+    assert message in run.stderr, case.seed
+
+
+def check_csv(case, text):
+    rows = list(csv.DictReader(io.StringIO(text)))
+    assert [row["id"] for row in rows] == case.load_ids, case.seed
+    swaps = LIST_SWAPS + case.order if case.has_two_lists else case.order
+    for row in rows:
+        prices = [price for _, price in case.stage_values[row["id"]]]
+        expected = {"difference_kr": prices[-1] - prices[0], "remeasure_stake_kr": case.stakes[row["id"]]}
+        for party, (log, rules) in zip(["seller", "buyer"], case.entries(row["id"])):
             if log:
                 expected[f"{party}_class_mm"] = (class_of(log, rules) or [None])[0]
                 expected[f"{party}_length_cm"] = payable(log, rules)
-                expected[f"{party}_m3"], expected[f"{party}_kr"] = value(log, rules, prices)
+                expected[f"{party}_m3"], expected[f"{party}_kr"] = value(log, rules, case.prices)
             else:
                 expected.update({name: None for name in row if name.startswith(party)})
         for at, swap in enumerate(swaps):
-            expected[f"{swap}_kr"] = steps[at + 1][1] - steps[at][1]
-        assert {name: Fraction(row[name]) if row[name] else None for name in expected} == expected, (seed, row)
+            expected[f"{swap}_kr"] = prices[at + 1] - prices[at]
+        assert {name: Fraction(row[name]) if row[name] else None for name in expected} == expected, (case.seed, row)
 
-    def change(start, end):
-        return tuple(sum(steps[end][part] - steps[start][part] for steps in values) for part in (0, 1))
 
-    def total(stage):
-        return tuple(sum(steps[stage][part] for steps in values) for part in (0, 1))
+def check_causes(case, sheet):
+    def change(before, after):
+        return after[0] - before[0], after[1] - before[1]
 
+    stages = case.totals
+    expected = [stages[0], *map(change, stages, stages[1:]), stages[-1], change(stages[0], stages[-1])]
     printed = [tuple(map(Fraction, pair)) for pair in re.findall(r"(\S+\.\d{4}) +(\S+)$", sheet, re.M)]
-    assert printed == [total(0), *(change(at, at + 1) for at in range(len(swaps))), total(-1), change(0, -1)], seed
-    whole_sheet = subprocess.check_output(command + ["--whole-kronor"], encoding="utf-8")
-    check_whole_kronor(sheet, whole_sheet, [total(at)[1] for at in range(len(stages))], seed)
-    marked = [name for name in stakes if stakes[name] is not None]
-    sections = sheet.split("\n\n")
-    assert len(sections) == 5 + has_two_lists, seed
-    assert re.findall(r"^L\d+", sections[-1], re.M) == sorted(marked, key=lambda name: -stakes[name]), seed
+    assert printed == expected, case.seed
 
-    if has_two_lists:
-        amounts = {name: steps[5][1] - steps[0][1] for name, steps in zip(load, values)}
-        expected = []
-        for name in sorted(load, key=lambda name: -abs(amounts[name])):
-            amount = f"{float(amounts[name]):+.2f}" if amounts[name] else "0.00"
-            for at, row in enumerate(disagreements(sellers.get(name), buyers.get(name), *errors)):
-                expected.append(list(map(str, row if at else [name, *row, amount])))
-        heading, *table = sections[-2].splitlines()
-        assert [line.split() for line in table[1:]] == expected, seed
-        count = sum(len(row) == 5 for row in expected)
-        assert (f": {count} of {len(load)}," if count else "The lists agree") in heading, seed
+
+def check_disagreements(case, section):
+    amounts = {name: steps[len(LIST_SWAPS)][1] - steps[0][1] for name, steps in case.stage_values.items()}
+    expected = []
+    for name in sorted(amounts, key=lambda name: -abs(amounts[name])):
+        amount = f"{float(amounts[name]):+.2f}" if amounts[name] else "0.00"
+        figures = disagreements(case.sellers_logs.get(name), case.buyers_logs.get(name), *case.errors)
+        for at, row in enumerate(figures):
+            expected.append(list(map(str, row if at else [name, *row, amount])))
+    heading, *table = section.splitlines()
+    assert [line.split() for line in table[1:]] == expected, case.seed
+    count = sum(len(row) == 5 for row in expected)
+    assert (f": {count} of {len(amounts)}," if count else "The lists agree") in heading, case.seed
+
+
+def check_remeasuring(case, section):
+    marked = {name: amount for name, amount in case.stakes.items() if amount is not None}
+    assert re.findall(r"^L\d+", section, re.M) == sorted(marked, key=lambda name: -marked[name]), case.seed
+
+
+def check_sheet(case, sheet):
+    sections = sheet.split("\n\n")
+    assert len(sections) == 5 + case.has_two_lists, case.seed
+    check_causes(case, sheet)
+    if case.has_two_lists:
+        check_disagreements(case, sections[-2])
+    check_remeasuring(case, sections[-1])
+
+
+def check_whole_kronor(case, sheet, whole_sheet):
+    """Compares with the sheet in öre."""
+    prices = [price for _, price in case.totals]
+    causes = [after - before for before, after in zip(prices, prices[1:])]
+    seller, between, buyer = (nearest_krona(prices[at]) for at in (0, -5, -1))
+    causes = whole_causes(causes[:-4], between - seller) + whole_causes(causes[-4:], buyer - between)
+    difference = buyer - seller
+
+    def signed(number):
+        return f"{number:+}" if number else "0"
+
+    sections = sheet.split("\n\n")
+    cells = iter([str(seller), *map(signed, causes), str(buyer), signed(difference)])
+    amount = re.compile(r"\S+\.\d\d$", re.M)
+    sections[2] = amount.sub(lambda _: next(cells), sections[2])
+    if difference:
+        direction = "below" if difference < 0 else "above"
+        sections[3] = f"The buyer's price is {abs(difference)} kr {direction} the seller's."
+    elif prices[0] != prices[-1]:
+        sections[3] = "The two prices differ by less than 1 kr."
+    for at in range(4, len(sections)):
+        sections[at] = amount.sub(lambda cell: signed(nearest_krona(Fraction(cell[0]))), sections[at])
+    expected = "\n\n".join(sections)
+    assert re.sub(" +", " ", whole_sheet) == re.sub(" +", " ", expected), case.seed
+
+
+def check(case):
+    write_files(case)
+    refusal = totals_row_refusal(case)
+    if refusal:
+        check_refusal(case, refusal)
+        return
+
+    command = command_for(case)
+    sheet = subprocess.check_output(command, encoding="utf-8")
+    check_sheet(case, sheet)
+    check_whole_kronor(case, sheet, subprocess.check_output(command + ["--whole-kronor"], encoding="utf-8"))
+    check_csv(case, subprocess.check_output(command + ["--csv"], encoding="utf-8-sig"))
 
 
 for seed in range(400):
-    check(seed, has_two_lists=seed >= 200)
+    check(random_case(seed, has_two_lists=seed >= 200))
 for seed in range(400, 460):
-    check(seed, has_two_lists=False, has_sums=True)
+    check(random_case(seed, has_two_lists=False, has_sums=True))
