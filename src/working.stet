@@ -164,7 +164,7 @@ fn log_row(load: Load, at: Size, terms: Terms, order: Order, stake: Kronor?) -> 
   var row: List<Text> = [load.ids[at]]
   row += valuation_cells(log.seller, terms.seller, terms.prices, separator)
   row += valuation_cells(log.buyer, terms.buyer, terms.prices, separator)
-  row += dispute.causes().map(cause => number_cell(cause.change.price, separator))
+  for cause in dispute.causes() { row.push(number_cell(cause.change.price, separator)) }
   row.push(number_cell(dispute.buyer.price - dispute.seller.price, separator))
   row.push(if stake is some(amount) { number_cell(amount, separator) } else { "" })
   proof causes_add_up_along_the_row(row, dispute)
