@@ -149,7 +149,7 @@ L1   length_cm     436    428   -45.10
      top_mm        325    317
 ```
 
-- The buyer's list is swapped in first, in these five steps and under the seller's rules. `--order` names only the four rules, whose causes are the same as without the seller's list.
+- The buyer's list is swapped in first, under the seller's rules, in five steps that are each a cause. `--order` names only the four rules, whose causes are the same as without the seller's list.
 - A log is shown as a disagreement if a list lacks it, if a defect differs, or if a length or a diameter differs by more than twice its measuring error, since both parties may be off. Its amount is its share of the five causes. Smaller differences count in the causes too, so these amounts needn't add up to them.
 - For remeasuring, each party's readings start from its own figures.
 - `--csv` has a row for each log of either list, and five more causes. A party's columns are empty for a log that it doesn't list.

@@ -1,7 +1,7 @@
 // Which command lines are accepted.
 import server/scenarios { CommandResult }
 import ../main { Run }
-import ../samples { logs_header, oak_file }
+import ../samples { oak_file }
 
 test "the measuring error has to be stated" with scenarios {
   errors = each("", "--length-error 1", "--length-error 1 --diameter-error=-1")
