@@ -20,6 +20,7 @@ pub fn read_logs(bytes: [u8]) -> LogList {
       and are_valid_logs(file.rows)
       and not has_totals_row(file.rows)
       and result.is_from(file.rows)
+      and are_distinct(result.ids)  // This follows from the rest, but callers don't have the rows.
   }
 
   // Valid logs are only refused for a row of totals, and at that row.
